@@ -1,0 +1,35 @@
+// A season is everything that's settled before play begins: the truth, the prices and the cases.
+import ./facts { Question, Truth, Villager }
+import ./stories { Story }
+
+pub const last_day = 14
+
+// A proof is a set of facts that would close a case, named by the questions that they answer.
+pub type Proof = List<Question>
+
+// A case is on the board from the day that it arrives until the end of its deadline.
+pub data Case {
+  key story: Story,
+  culprit: Villager,
+  fee: Int,
+  arrives: Int,
+  deadline: Int,
+  proofs: List<Proof>,
+} where fee > 0
+
+pub fn Case.is_current(self, day: Int) -> Bool { @arrives <= day <= @deadline }
+
+pub fn Case.wants(self, question: Question) -> Bool { @proofs.any(proof => proof.has(question)) }
+
+pub type Price = Int where 5 <= it <= 12
+
+pub data Season { truth: Truth, prices: Map<Question, Price>, cases: List<Case> }
+
+pub fn Season.price(self, question: Question) -> Price {
+  @prices.get(question) else panic("every question has a price")
+}
+
+// How many of the cases that arrive after this day could use the fact.
+pub fn Season.demand_after(self, day: Int, question: Question) -> Int {
+  @cases.count(case => case.arrives > day and case.wants(question))
+}
