@@ -20,9 +20,7 @@ const popularity = [
 pub fn deal(number: SeasonNumber) -> Season {
   var rng = random.new(number)
   truth = Truth(edit rng)
-  var prices = Map<Question, Price>()
-  for question in all_questions { prices[question] = rng.between(5, 12) }
-
+  prices = List<Price>.filled_by(all_questions.size, _ => rng.between(5, 12))
   hat = fill_hat(edit rng)
   var cases = List<Case>()
   for index, story in choose_stories(edit rng) {

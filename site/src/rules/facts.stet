@@ -29,6 +29,9 @@ pub data Question is Json { villager: Villager, topic: Topic }
 pub const all_questions: List<Question> =
   Topic.all.flat_map(topic => Villager.all.map(villager => Question { villager, topic }))
 
+// The question's position in `all_questions`.
+pub fn Question.index(self) -> Int { Int(@topic) * 6 + Int(@villager) }
+
 pub fn Question.title(self) -> Text { "{@villager.title}'s {@topic.name}" }
 
 // Each topic has six answers, and each of them is true of just one villager.

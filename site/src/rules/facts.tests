@@ -22,3 +22,4 @@ test "the truth gives out each of a topic's answers once" (seed: u32, topic: Top
 }
 
 expect Set.of(all_questions).size == 30
+expect all_questions.all(question => all_questions[question.index()] == question)

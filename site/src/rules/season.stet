@@ -23,11 +23,9 @@ pub fn Case.wants(self, question: Question) -> Bool { @proofs.any(proof => proof
 
 pub type Price = Int where 5 <= it <= 12
 
-pub data Season { truth: Truth, prices: Map<Question, Price>, cases: List<Case> }
+pub data Season { truth: Truth, prices: List<Price>, cases: List<Case> } where prices.size == 30
 
-pub fn Season.price(self, question: Question) -> Price {
-  @prices.get(question) else panic("every question has a price")
-}
+pub fn Season.price(self, question: Question) -> Price { @prices[question.index()] }
 
 // How many of the cases that arrive after this day could use the fact.
 pub fn Season.demand_after(self, day: Int, question: Question) -> Int {

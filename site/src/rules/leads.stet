@@ -1,0 +1,20 @@
+// A lead is somewhere to ask questions. Every fact can be had from two of them.
+import json { Json }
+import ./facts { Question, Topic, Villager }
+
+pub type Lead = interview(Villager) | archive(Topic)
+pub Lead is Json
+
+pub fn Lead.covers(self, question: Question) -> Bool {
+  match self {
+    :interview(villager) => question.villager == villager
+    :archive(topic) => question.topic == topic
+  }
+}
+
+pub fn Lead.title(self) -> Text {
+  match self {
+    :interview(villager) => "Interview {villager.title}"
+    :archive(topic) => "Visit the {topic.archive}"
+  }
+}

@@ -1,0 +1,47 @@
+// A small season for tests, whose figures are easy to work out by hand.
+import random
+import ./agency { Agency }
+import ./facts { Question, Truth, all_questions }
+import ./season { Case, Price, Season }
+
+// An alibi costs £5, a shed £6, a grudge £7, shopping £8 and a past £9.
+pub const neds_alibi = Question { villager: :ned, topic: :alibi }
+pub const neds_shed = Question { villager: :ned, topic: :shed }
+pub const neds_past = Question { villager: :ned, topic: :past }
+pub const vicars_shed = Question { villager: :vicar, topic: :shed }
+pub const vicars_past = Question { villager: :vicar, topic: :past }
+pub const bakers_past = Question { villager: :baker, topic: :past }
+pub const majors_past = Question { villager: :major, topic: :past }
+
+pub const marrows = Case {
+  story: :marrows,
+  culprit: :ned,
+  fee: 15,
+  arrives: 1,
+  deadline: 2,
+  proofs: [[neds_alibi, neds_shed], [neds_past, vicars_past]],
+}
+
+pub const trophies = Case {
+  story: :trophies,
+  culprit: :vicar,
+  fee: 20,
+  arrives: 1,
+  deadline: 4,
+  proofs: [[vicars_past, bakers_past], [neds_shed, vicars_shed]],
+}
+
+pub const tuba = Case {
+  story: :tuba,
+  culprit: :ned,
+  fee: 30,
+  arrives: 3,
+  deadline: 5,
+  proofs: [[neds_past, majors_past], [neds_alibi, neds_shed]],
+}
+
+pub fn sample_agency() -> Agency {
+  var rng = random.new(1)
+  prices = List<Price>.filled_by(30, index => 5 + Int(all_questions[index].topic))
+  Agency(Season { truth: Truth(edit rng), prices, cases: [marrows, trophies, tuba] })
+}
