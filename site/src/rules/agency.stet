@@ -1,15 +1,18 @@
 // The agency's board and purse. Only this file can change them, so its claims hold for the page.
 import ./facts { Fact, Question, contradicts }
+import ./fittings { Fitting, discount }
 import ./leads { Lead }
-import ./season { Season, last_day }
+import ./season { Case, Proof, Season, last_day }
+import ./stories { Story }
 
 pub const starting_purse = 40
-pub const facts_per_outing = 2
 
 // A day without an outing is spent on an odd job, so an agency with no money is never stuck.
 pub const odd_job_pay = 3
 
 pub data Pin { fact: Fact, lead: Lead, day: Int, paid: Int }
+pub data Purchase { fitting: Fitting, day: Int }
+pub data Closure { case: Case, proof: Proof, day: Int }
 
 pub type Refusal =
   | season_over
@@ -19,12 +22,17 @@ pub type Refusal =
   | wrong_lead
   | asked_twice
   | too_poor
+  | not_open
+  | not_proved
+  | already_owned
 
 pub type Agency {
   pub readonly season: Season,
   pub readonly day: Int = 1,
   pub readonly purse: Int = starting_purse,
   pub readonly pins: Map<Question, Pin> = Map(),
+  pub readonly closures: Map<Story, Closure> = Map(),
+  pub readonly purchases: List<Purchase> = [],
   pub readonly odd_job_days: List<Int> = [],
   pub readonly has_been_out: Bool = false,
 }
@@ -33,28 +41,76 @@ pub type Agency {
   claim every _, a in @pins {
     every _, b in @pins { not contradicts(a.fact, b.fact) }
   }
-  // The purse has paid for each fact once, and for nothing else.
-  claim @purse == starting_purse + @odd_job_days.size * odd_job_pay - total_paid(@pins)
+  // A closed case has every fact of one of its listed proofs on the board.
+  claim every _, closure in @closures {
+    closure.case.proofs.has(closure.proof)
+      and every question in closure.proof { @pins.has(question) }
+  }
+  // A case is closed at most once, since it's filed under its story, and never late or early.
+  claim every story, closure in @closures {
+    closure.case.story == story
+      and @season.cases.has(closure.case)
+      and closure.case.arrives <= closure.day <= closure.case.deadline
+  }
+  // The purse has had each closed case's fee once, and has paid for each fact once.
+  claim @purse
+    == starting_purse
+      + @odd_job_days.size * odd_job_pay
+      + total_fees(@closures)
+      - total_paid(@pins)
+      - @purchases.sum(purchase => Int(purchase.fitting.cost))
   claim @purse >= 0
 
 spec fn total_paid(pins: Map<Question, Pin>) -> Int { pins.values().sum(pin => pin.paid) }
+
+spec fn total_fees(closures: Map<Story, Closure>) -> Int {
+  closures.values().sum(closure => closure.case.fee)
+}
 
 pub fn Agency.new(take season: Season) -> Agency { Agency { season } }
 
 pub fn Agency.is_over(self) -> Bool { @day > last_day }
 
-pub fn Agency.quote(self, questions: [Question]) -> Int {
-  questions.sum(question => @season.price(question))
+pub fn Agency.owns(self, fitting: Fitting) -> Bool {
+  @purchases.any(purchase => purchase.fitting == fitting)
+}
+
+pub fn Agency.fitting_refusal(self, fitting: Fitting) -> Refusal? {
+  if @is_over() { return :season_over }
+  if @owns(fitting) { return :already_owned }
+  if fitting.cost > @purse { return :too_poor }
+  none
+}
+
+pub fn Agency.install(edit self, fitting: Fitting) {
+  claim if fails { identical(self, old self) } else { @purse == old @purse - fitting.cost }
+  claim identical(self, Agency { ..old self, purse: @purse, purchases: @purchases })
+
+  if @fitting_refusal(fitting) is some(reason) { fail reason }
+  @purchases.push(Purchase { fitting, day: @day })
+  @purse -= fitting.cost
+}
+
+pub fn Agency.questions_per_outing(self) -> Int {
+  if @owns(:bicycle) { 3 } else { 2 }
+}
+
+pub fn Agency.price(self, lead: Lead, question: Question) -> Int {
+  @season.price(question) - (if @owns(lead.discounted_by()) { discount } else { 0 })
+}
+
+pub fn Agency.quote(self, lead: Lead, questions: [Question]) -> Int {
+  questions.sum(question => @price(lead, question))
 }
 
 pub fn Agency.outing_refusal(self, lead: Lead, questions: [Question]) -> Refusal? {
   if @is_over() { return :season_over }
   if @has_been_out { return :already_been_out }
   if questions.is_empty() { return :nothing_asked }
-  if questions.size > facts_per_outing { return :too_many_questions }
+  if questions.size > @questions_per_outing() { return :too_many_questions }
   if not questions.all(question => lead.covers(question)) { return :wrong_lead }
   if questions.any(question => @pins.has(question)) or has_repeat(questions) { return :asked_twice }
-  if @quote(questions) > @purse { return :too_poor }
+  if @quote(lead, questions) > @purse { return :too_poor }
   none
 }
 
@@ -70,23 +126,29 @@ fn has_repeat(questions: [Question]) -> Bool {
 pub fn Agency.follow(edit self, lead: Lead, questions: [Question]) {
   claim succeeds == (old @outing_refusal(lead, questions) is none)
   claim if fails { identical(self, old self) }
-  claim if succeeds { @purse == old @purse - old @quote(questions) }
+  claim if succeeds { @purse == old @purse - old @quote(lead, questions) }
   claim if succeeds {
     every asked in questions { @pins.has(asked) and not (old @pins).has(asked) }
   }
 
   claim every question, pin in old @pins { @pins.get(question) == pin }
+  claim identical(self, Agency {
+    ..old self,
+    purse: @purse,
+    pins: @pins,
+    has_been_out: @has_been_out,
+  })
 
   if @outing_refusal(lead, questions) is some(reason) { fail reason }
   for index, question in questions {
     invariant identical(@season, old @season)
-    invariant @purse == old @purse - (old self).quote(questions[..index])
+    invariant @purse == old @purse - (old self).quote(lead, questions[..index])
     invariant @purse + total_paid(@pins) == old (@purse + total_paid(@pins))
     invariant every asked: Question {
       @pins.has(asked) == ((old @pins).has(asked) or questions[..index].has(asked))
     }
 
-    paid = @season.price(question)
+    paid = @price(lead, question)
     @pins[question] = Pin { fact: @season.truth.fact(question), lead, day: @day, paid }
     @purse -= paid
   }
@@ -94,10 +156,66 @@ pub fn Agency.follow(edit self, lead: Lead, questions: [Question]) {
   @has_been_out = true
 }
 
+pub fn Agency.is_open(self, case: Case) -> Bool {
+  case.is_current(@day) and not @closures.has(case.story)
+}
+
+pub fn Agency.open_cases(self) -> List<Case> { @season.cases.filter(case => @is_open(case)) }
+
+// The facts of a proof that aren't on the board yet.
+pub fn Agency.missing(self, proof: Proof) -> List<Question> {
+  proof.filter(question => not @pins.has(question))
+}
+
+pub fn Agency.finished_proof(self, case: Case) -> Proof? {
+  case.proofs.first_where(proof => proof.all(question => @pins.has(question)))
+}
+
+pub fn Agency.can_close(self, case: Case) -> Bool {
+  @is_open(case) and @finished_proof(case) is not none
+}
+
+// Closes a case and collects its fee.
+pub fn Agency.close(edit self, case: Case) {
+  spec is_proved = any proof in case.proofs {
+    every question in proof { (old @pins).has(question) }
+  }
+
+  spec is_due = case.arrives <= old @day <= case.deadline and not (old @closures).has(case.story)
+  claim succeeds == (old @season.cases.has(case) and is_proved and is_due)
+  claim if fails { identical(self, old self) }
+  claim if succeeds {
+    @purse == old @purse + case.fee and @closures.get(case.story)?.day == @day
+  }
+
+  claim identical(self, Agency { ..old self, purse: @purse, closures: @closures })
+  claim every story, closure in old @closures { @closures.get(story) == closure }
+
+  if not @season.cases.has(case) or not @is_open(case) { fail Refusal.not_open }
+  proof = @finished_proof(case) else fail Refusal.not_proved
+  @closures[case.story] = Closure { case, proof, day: @day }
+  @purse += case.fee
+}
+
+// Collects any fees that are waiting, and goes on to the next day.
 pub fn Agency.end_day(edit self) {
+  claim if succeeds { @day == old @day + 1 } else { identical(self, old self) }
+  claim succeeds == (old @day <= last_day)
   claim identical(@pins, old @pins)
+  claim every story, closure in old @closures { @closures.get(story) == closure }
+
+  // Nobody who has the proof in time loses a fee by forgetting to ask for it.
+  claim if succeeds {
+    every case in @season.cases {
+      if (old self).can_close(case) { @closures.has(case.story) }
+    }
+  }
 
   if @is_over() { fail Refusal.season_over }
+  for case in copy @season.cases {
+    if @can_close(case) { @close(case) }
+  }
+
   if not @has_been_out {
     @odd_job_days.push(@day)
     @purse += odd_job_pay

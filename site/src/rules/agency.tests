@@ -1,13 +1,13 @@
 import ./samples {
-  bakers_past, majors_past, neds_alibi, neds_past, neds_shed, sample_agency, vicars_past,
-  vicars_shed,
+  bakers_past, majors_past, marrows, trophies, tuba, neds_alibi, neds_past, neds_shed,
+  sample_agency, vicars_past, vicars_shed,
 }
 
 test "an interview charges for each answer, and the answers stay up" {
   var agency = sample_agency()
   agency.follow(:interview(:ned), [neds_alibi, neds_shed])
-  agency.end_day()
   expect agency.purse == 29
+  agency.end_day()
   expect agency.pins.keys() == [neds_alibi, neds_shed]
 }
 
@@ -36,9 +36,9 @@ test "there's one outing a day, for a few questions that its lead covers" {
 
 test "an agency can't overspend, but an odd job gets it going again" {
   var agency = sample_agency()
-  agency.follow(:archive(:past), [neds_past, vicars_past])
+  agency.follow(:archive(:past), [neds_past, Question { villager: :lady, topic: :past }])
   agency.end_day()
-  agency.follow(:archive(:past), [bakers_past, majors_past])
+  agency.follow(:archive(:past), [bakers_past, Question { villager: :postmistress, topic: :past }])
   agency.end_day()
   expect agency.follow(:interview(:ned), [neds_alibi]) fails Refusal.too_poor
   agency.end_day()
@@ -52,4 +52,60 @@ test "nothing happens after the fourteenth day" {
   expect agency.end_day() fails Refusal.season_over
   expect agency.follow(:interview(:ned), [neds_alibi]) fails Refusal.season_over
   expect agency.purse == 82
+}
+
+test "halves of two different proofs don't close a case" {
+  var agency = sample_agency()
+  agency.follow(:interview(:ned), [neds_alibi, neds_past])
+  expect agency.close(marrows) fails Refusal.not_proved
+}
+
+test "a fee is paid on the day of its deadline, and only once" {
+  var agency = sample_agency()
+  agency.end_day()
+  agency.follow(:archive(:past), [neds_past, vicars_past])
+  agency.close(marrows)
+  expect agency.close(marrows) fails Refusal.not_open
+  agency.end_day()
+  expect agency.purse == 40 + 3 - 18 + 15
+}
+
+test "a proof that comes a day late earns nothing" {
+  var agency = sample_agency()
+  for _ in 1..=2 { agency.end_day() }
+  agency.follow(:archive(:past), [neds_past, vicars_past])
+  expect agency.close(marrows) fails Refusal.not_open
+  expect agency.close(Case { ..marrows, deadline: 9 }) fails Refusal.not_open
+  agency.end_day()
+  expect agency.purse == 40 + 6 - 18
+}
+
+test "old facts close a new case for nothing, once its client has called" {
+  var agency = sample_agency()
+  agency.follow(:interview(:ned), [neds_alibi, neds_shed])
+  expect agency.close(tuba) fails Refusal.not_open
+  for _ in 1..=2 { agency.end_day() }
+  agency.close(tuba)
+  expect agency.closures.keys() == [Story.marrows, Story.tuba]
+  expect agency.open_cases() == [trophies]
+  expect agency.purse == 40 - 11 + 15 + 3 + 30
+}
+
+test "a teapot makes interviews cheaper, and a ticket makes archives cheaper" {
+  var agency = sample_agency()
+  agency.install(:teapot)
+  expect agency.price(:interview(:ned), neds_past) == 7
+  expect agency.price(:archive(:past), neds_past) == 9
+  agency.install(:ticket)
+  agency.follow(:archive(:past), [neds_past, majors_past])
+  expect agency.purse == 40 - 9 - 9 - 14
+}
+
+test "a bicycle allows a third question, and is only sold once" {
+  var agency = sample_agency()
+  agency.install(:bicycle)
+  expect agency.install(:bicycle) fails Refusal.already_owned
+  agency.follow(:archive(:past), [neds_past, majors_past, bakers_past])
+  expect agency.install(:teapot) fails Refusal.too_poor
+  expect agency.purse == 40 - 8 - 27
 }

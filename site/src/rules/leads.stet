@@ -1,6 +1,7 @@
 // A lead is somewhere to ask questions. Every fact can be had from two of them.
 import json { Json }
 import ./facts { Question, Topic, Villager }
+import ./fittings { Fitting }
 
 pub type Lead = interview(Villager) | archive(Topic)
 pub Lead is Json
@@ -9,6 +10,14 @@ pub fn Lead.covers(self, question: Question) -> Bool {
   match self {
     :interview(villager) => question.villager == villager
     :archive(topic) => question.topic == topic
+  }
+}
+
+// The fitting that makes this lead's facts cheaper.
+pub fn Lead.discounted_by(self) -> Fitting {
+  match self {
+    :interview(_) => :teapot
+    :archive(_) => :ticket
   }
 }
 

@@ -1,0 +1,49 @@
+// Planning an outing, before any money is spent.
+import ./agency { Agency }
+import ./facts { Question }
+import ./gossip { unsolved_cases }
+import ./leads { Lead }
+import ./season { Case, Proof }
+
+pub data Outing { lead: Lead, questions: List<Question>, cost: Int, solves: List<Case> }
+
+// The cheapest way to ask these questions, or none if no single lead covers them.
+pub fn plan_outing(agency: Agency, questions: [Question]) -> Outing? {
+  lead = try cheapest_lead(agency, questions)
+  solves = unsolved_cases(agency).filter(
+    case => case.proofs.any(proof => agency.missing(proof).all(question => questions.has(question)))
+  )
+  Outing { lead, questions, cost: agency.quote(lead, questions), solves }
+}
+
+fn cheapest_lead(agency: Agency, questions: [Question]) -> Lead? {
+  leads_to(try questions.first())
+    .filter(lead => questions.all(question => lead.covers(question)))
+    .min_by(lead => agency.quote(lead, questions))
+}
+
+fn leads_to(question: Question) -> [Lead; 2] {
+  [:interview(question.villager), :archive(question.topic)]
+}
+
+// What a fact costs from the cheaper of its two leads.
+pub fn lowest_price(agency: Agency, question: Question) -> Int {
+  [interview, archive] = leads_to(question)
+  min(agency.price(interview, question), agency.price(archive, question))
+}
+
+pub fn cost_to_finish(agency: Agency, proof: Proof) -> Int {
+  agency.missing(proof).sum(question => lowest_price(agency, question))
+}
+
+// Picks a question, or puts it back. The oldest picks make way if they can't share its outing.
+pub fn toggle(agency: Agency, picks: [Question], question: Question) -> List<Question> {
+  if picks.has(question) { return picks.filter(pick => pick != question) }
+  var kept: List<Question> = [question]
+  for pick in reverse picks {
+    has_room = kept.size < agency.questions_per_outing()
+    if has_room and cheapest_lead(agency, kept + [pick]) is not none { kept.insert(0, pick) }
+  }
+
+  kept
+}
