@@ -107,5 +107,5 @@ test "a bicycle allows a third question, and is only sold once" {
   expect agency.install(:bicycle) fails Refusal.already_owned
   agency.follow(:archive(:past), [neds_past, majors_past, bakers_past])
   expect agency.install(:teapot) fails Refusal.too_poor
-  expect agency.purse == 40 - 8 - 27
+  expect agency.purse == 40 - 5 - 27
 }

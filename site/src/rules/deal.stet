@@ -9,7 +9,7 @@ pub type SeasonNumber = Int where 1 <= it <= 9999, "Choose a number from 1 to 99
 // The board has room for this many cases, which take its places in turn.
 pub const places = 6
 
-const arrivals = [1, 1, 1, 2, 3, 3, 4, 5, 6, 6, 7, 8, 9, 9, 10, 11, 11, 12]
+const arrivals = [1, 1, 1, 2, 2, 3, 4, 5, 5, 6, 7, 7, 8, 9, 9, 10, 11, 11, 12, 12]
 
 // How often each fact turns up in proofs, in no particular order. A few facts turn up everywhere,
 // which is what makes the cases overlap.
@@ -47,9 +47,9 @@ fn choose_stories(edit rng: Rng) -> List<Story> {
 
 // Cases get harder and pay better as the agency's name spreads.
 table Difficulty | proof_sizes: [Int] | least_fee: Int | most_fee: Int {
-  simple         | [2, 2, 3]          | 12             | 17
-  tricky         | [2, 3, 3]          | 14             | 21
-  baffling       | [3, 3, 3]          | 18             | 26
+  simple         | [2, 2, 3]          | 13             | 18
+  tricky         | [3, 3, 3]          | 15             | 21
+  baffling       | [3, 3, 4]          | 17             | 24
   finale         | [4, 4, 4]          | 40             | 50
 }
 

@@ -5,7 +5,7 @@ test "a number always deals the same season, and the next deals another" {
 
 test "a season tells each story once, from the marrows to the mastermind" (number: SeasonNumber) {
   stories = deal(number).cases.map(case => case.story)
-  expect Set.of(stories).size == 18 and stories.size == 18
+  expect Set.of(stories).size == 20 and stories.size == 20
   expect stories[..3] == [Story.marrows, Story.trophies, Story.tuba]
   expect stories.last() == :mastermind
 }
@@ -29,5 +29,5 @@ test "a case lasts three days or more, and never shares its place" (number: Seas
 
 test "cases overlap, so that some fact would serve half of them" (number: SeasonNumber) {
   season = deal(number)
-  expect all_questions.any(question => season.demand_after(0, question) >= 9)
+  expect all_questions.any(question => season.demand_after(0, question) >= 10)
 }

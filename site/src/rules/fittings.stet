@@ -2,10 +2,10 @@
 import json { Json }
 
 pub table Fitting | title: Str        | cost: u8 | benefit: Str {
-  bicycle         | "Bicycle"         | 8        | "Ask three questions on an outing, in place of two."
+  bicycle         | "Bicycle"         | 5        | "Ask three questions on an outing, in place of two."
   teapot          | "Good teapot"     | 9        | "Every fact from an interview costs £2 less."
   ticket          | "Reader's ticket" | 9        | "Every fact from an archive costs £2 less."
-  telephone       | "Party line"      | 4        | "Overhear exactly how many future cases could use each fact."
+  telephone       | "Party line"      | 3        | "Overhear exactly how many future cases could use each fact."
 }
 
 pub Fitting is Json

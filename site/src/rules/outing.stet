@@ -41,9 +41,10 @@ pub fn toggle(agency: Agency, picks: [Question], question: Question) -> List<Que
   if picks.has(question) { return picks.filter(pick => pick != question) }
   var kept: List<Question> = [question]
   for pick in reverse picks {
-    has_room = kept.size < agency.questions_per_outing()
-    if has_room and cheapest_lead(agency, kept + [pick]) is not none { kept.insert(0, pick) }
+    if kept.size == agency.questions_per_outing() { break }
+    kept.push(pick)
+    if cheapest_lead(agency, kept) is none { _ = kept.pop() }
   }
 
-  kept
+  kept.reversed()
 }

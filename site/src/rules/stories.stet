@@ -1,4 +1,6 @@
 // The comedy of each case. An ending follows the culprit's name, so it has to suit any villager.
+import json { Json }
+
 pub table Story | title: Str              | client: Str          | plea: Str                                        | ending: Str {
   marrows       | "The Missing Marrows"   | "Mr Dibble"          | "Eleven of them, gone. They all had names."      | "hollowed out the marrows and is running a canoe club."
   trophies      | "The Swapped Trophies"  | "Mrs Pectin"         | "My damson jam has been named Best Boar."        | "swapped the cups so that the boar would feel appreciated."
@@ -26,6 +28,8 @@ pub table Story | title: Str              | client: Str          | plea: Str    
   bench         | "The Wandering Bench"   | "Mr and Mrs Doze"    | "We nodded off by the pond and woke in Devon."   | "hitched the bench to the milk lorry for some peace."
   mastermind    | "Who Is Behind It All?" | "Scotland Yard"      | "One village can't be this silly by accident."   | "planned the whole crime wave, to get out of running the tombola."
 }
+
+pub Story is Json
 
 // Every season begins with these, and ends with the mastermind.
 pub const openers: List<Story> = [:marrows, :trophies, :tuba]
