@@ -1,0 +1,55 @@
+/* Everything on the board is sized in ems, so that it grows with the window. */
+.board {
+  display: grid;
+  grid-template: repeat(3, 1fr) / 22% 56% 22%;
+  border: .7em solid var(--wood);
+  border-color: #7a4c29 #5f391e #462815 #6b4122;
+  border-radius: 6px;
+  background: url(/cork.svg) #bf8f58;
+  box-shadow: inset 0 0 3em #3a1d0899, 0 6px 18px #0009;
+  font-size: clamp(12.5px, 1.06vw, 19px);
+}
+
+.village {
+  position: relative;
+  display: grid;
+  grid-area: 1 / 2 / 4;
+  grid-template: repeat(6, 1fr) / 10% repeat(6, 15%);
+  min-height: 44em;
+}
+
+.corner, .topic { place-self: center; margin: 0; box-shadow: 1px 2px 4px #3a1d0880; text-align: center; line-height: 1.1 }
+.corner { width: 86%; padding: .7em .2em; rotate: -6deg; background: #fff27a; font-size: .95em; font-style: italic }
+
+.topic {
+  z-index: 3;
+  display: grid;
+  justify-items: center;
+  gap: .2em;
+  width: 88%;
+  padding: .45em 0;
+  border-radius: 2px;
+  background: var(--topic);
+  color: #fff;
+  font-size: .9em;
+  font-weight: 700;
+}
+.topic :global(svg) { width: 1.5em; height: 1.5em }
+
+.suspect { position: relative }
+.suspect .pin { left: 50%; top: 8% }
+figure {
+  position: absolute;
+  z-index: 3;
+  inset: 7% 7% 0;
+  display: grid;
+  grid-template: minmax(0, 1fr) auto / minmax(0, 1fr);
+  margin: 0;
+  padding: .3em .3em 0;
+  rotate: -2deg;
+  background: #fff;
+  box-shadow: 1px 3px 5px #3a1d0880;
+}
+.suspect:nth-child(odd) figure { rotate: 2.5deg }
+figure > :global(svg) { width: 100%; height: 100% }
+figcaption { margin: 0; color: var(--ink); font-size: .82em; font-weight: 700; line-height: 1.6; text-align: center; white-space: nowrap }

@@ -1,0 +1,33 @@
+// The corkboard, with a column for each villager and a row for each topic.
+import icons { Icon }
+import ../rules/facts { Question, Topic, Villager }
+import ./fact_card { FactPlace }
+import ./findings { topic_icon }
+import ./portrait { Portrait }
+
+pub view Board() {
+  <div class="board">
+    <section class="village" aria-label="Facts">
+      <p class="corner">"The usual suspects"</p>
+      for villager in Villager.all { <Mugshot villager={villager}/> }
+      for topic in Topic.all {
+        <TopicLabel topic={topic}/>
+        for villager in Villager.all { <FactPlace question={Question { villager, topic }}/> }
+      }
+    </section>
+  </div>
+}
+
+view Mugshot(villager: Villager) {
+  <div class="suspect">
+    <figure data-tip={villager.role}>
+      <Portrait villager={villager}/>
+      <figcaption>{villager.title}</figcaption>
+    </figure>
+    <span class="pin"></span>
+  </div>
+}
+
+view TopicLabel(topic: Topic) {
+  <p class="topic topic-{topic.name}"><Icon name={topic_icon(topic)}/><span>{topic.title}</span></p>
+}
