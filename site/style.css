@@ -20,7 +20,7 @@
   --good: #22633c;
 }
 
-body { background: var(--wall); color: var(--ink) }
+html, body { background: var(--wall); color: var(--ink) }
 
 .topic-alibi { --topic: #2c5c8f }
 .topic-shed { --topic: #3c6d2c }

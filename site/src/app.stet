@@ -1,5 +1,14 @@
+import widgets/tooltips
+import ./game
 import ./views/board { Board }
+import ./views/desk { Desk }
+import ./views/masthead { Masthead }
 
 view Page() {
-  <main class="light"><Board/></main>
+  <main class="light" on.keydown.escape={game.clear_picks()}>
+    <Masthead/>
+    <Board/>
+    <Desk/>
+    <tooltips.Tooltips/>
+  </main>
 }

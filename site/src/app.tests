@@ -1,4 +1,5 @@
 import test_tabs { css, open_tab }
+import ./steps { buy, end_days, text }
 
 with test_tabs
 
@@ -7,4 +8,76 @@ test "the board starts with six suspects, thirty price tags and no facts" {
   expect tab.count(css(".suspect")) == 6
   expect tab.count(css(".tag")) == 30
   expect tab.count(css(".fact")) == 0
+}
+
+test "a tag shows its price, its clients and its gossip" {
+  tab = open_tab("/")
+  expect text(tab, "#tag-major-shopping .price") == "£12"
+  expect text(tab, "#tag-major-shopping .clients") == "3"
+  expect tab.count(css("#tag-major-shopping .gossip svg")) == 3
+  expect tab.count(css("#tag-major-alibi .gossip svg")) == 2
+  expect tab.attribute("Lady Fitch's grudge", "data-tip")
+    == "£7. Wanted by 1 client now, and no future case."
+}
+
+test "an outing is quoted, paid for once, and pinned up" {
+  tab = open_tab("/")
+  tab.click("Reverend Pew's past")
+  expect text(tab, ".notepad h2") == "Interview Reverend Pew"
+  tab.click("Mrs Crumb's past")
+  expect text(tab, ".notepad h2") == "Visit the Gazette cellar"
+  expect text(tab, ".solves") == "That proves The Swapped Trophies (£17)."
+  tab.double_click("Pay £12")
+  expect text(tab, "#purse") == "£28"
+  expect tab.count(css(".fact")) == 2 and tab.count(css(".notes li")) == 2
+  expect tab.is_disabled("Old Ned's shed")
+}
+
+test "picks can be put back, and don't outlast the day" {
+  tab = open_tab("/")
+  tab.click("Old Ned's shed")
+  expect tab.is_visible("Pay £5")
+  tab.press("escape")
+  expect not tab.is_visible("Pay £5")
+  tab.click("Old Ned's shed")
+  end_days(tab, 1)
+  expect not tab.is_visible("Pay £5") and text(tab, "#purse") == "£43"
+}
+
+test "an outing that's too dear says by how much" {
+  tab = open_tab("/")
+  buy(tab, ["major-shopping", "major-past"])
+  end_days(tab, 1)
+  tab.click("Reverend Pew's alibi")
+  tab.click("Reverend Pew's shed")
+  expect tab.is_disabled("Pay £23") and text(tab, ".short") == "You're £7 short."
+}
+
+test "a double click ends only one day" {
+  tab = open_tab("/")
+  tab.double_click(css("#end-day"))
+  expect text(tab, "#today") == "Day 2 of 14"
+}
+
+test "a reload carries on from the middle of a day" {
+  tab = open_tab("/")
+  buy(tab, ["ned-shed"])
+  before = tab.screen()
+  tab.reload()
+  expect tab.screen() == before and text(tab, "#purse") == "£35"
+}
+
+test "two tabs that pick the same fact pay for it once" {
+  (first, second) = (open_tab("/"), open_tab("/"))
+  second.click("Old Ned's shed")
+  buy(first, ["ned-shed"])
+  expect not second.is_visible("Pay £5") and text(second, "#purse") == "£35"
+}
+
+test "a damaged save starts a fresh game" {
+  tab = open_tab("/")
+  tab.store(:local, "game", `{"season": -4, "moves": []}`)
+  tab.reload()
+  buy(tab, ["ned-shed"])
+  expect text(tab, "#purse") == "£35"
 }

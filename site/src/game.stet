@@ -1,16 +1,50 @@
-// The game in progress.
-import ./rules/deal { deal }
+// The game in progress, which is saved in the browser after every move.
+import json { Json }
+import storage
+import ./rules/agency { Refusal }
+import ./rules/deal { SeasonNumber, deal }
 import ./rules/facts { Question }
-import ./rules/moves { Move, replay }
+import ./rules/moves { Move, make_move, replay }
 import ./rules/outing { plan_outing, toggle }
 
-var history = List<Move>()
+data SavedGame is Json { season: SeasonNumber = 1, moves: List<Move> = [] }
+
+live saved = storage.slot("game", SavedGame {}, on.outside_change: @picks.clear())
+
+// The questions that the player has picked for today's outing, and hasn't paid for yet.
 pub var picks = List<Question>()
 
-pub live agency = replay(deal(1), @history)
+pub live season_number = @saved.value.season
+pub live season = deal(@season_number)
+pub live agency = replay(@season, @saved.value.moves)
 pub live plan = plan_outing(@agency, @picks)
 pub live can_go_out = not @agency.has_been_out and not @agency.is_over()
 
+// Saves a move if the rules allow it, and no other tab has changed the game that it was meant for.
+fn play(move: Move) {
+  var trial = copy @agency
+  make_move(edit trial, move) catch Refusal(_) { return }
+  seen = @saved.value
+  @saved.change(latest => if latest == seen { latest.moves.push(copy move) })
+}
+
 pub fn pick(question: Question) {
   if @can_go_out and not @agency.pins.has(question) { @picks = toggle(@agency, @picks, question) }
+}
+
+pub fn clear_picks() { @picks.clear() }
+
+pub fn go_out() {
+  outing = @plan else return
+  play(:follow(outing.lead, outing.questions))
+  @picks.clear()
+}
+
+// Night lasts a moment, so that a double click doesn't throw a day away.
+pub action end_day() {
+  skip if running
+
+  @picks.clear()
+  play(:end_day)
+  await sleep(700ms)
 }

@@ -1,0 +1,21 @@
+// Steps that the page tests share. They all play season 1, whose first cases are:
+//
+// Marrows, £14, days 1 to 3: the Major's grudge (£8) and Lady Fitch's shopping (£6), and two more.
+// Trophies, £17, days 1 to 3: the Reverend's past (£6) and Mrs Crumb's past (£6), and two more.
+// Tuba, £16, days 1 to 4: the Major's shopping (£12) and Mrs Crumb's past (£6), and two more.
+import test_tabs { BrowserTab, css, wait }
+
+pub fn text(tab: BrowserTab, selector: Str) -> Text { tab.texts(css(selector)).join(" | ") }
+
+pub fn buy(tab: BrowserTab, tags: [Str]) {
+  for tag in tags { tab.click(css("#tag-{tag}")) }
+
+  tab.click(css("#pay"))
+}
+
+pub fn end_days(tab: BrowserTab, count: Int) {
+  for _ in 0..count {
+    tab.click(css("#end-day"))
+    wait(1s)
+  }
+}

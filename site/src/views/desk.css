@@ -1,0 +1,44 @@
+.desk {
+  position: sticky;
+  z-index: 10;
+  bottom: 0;
+  display: flex;
+  align-items: center;
+  gap: 14px;
+  margin: 0 -12px;
+  padding: 8px 18px;
+  border-top: 3px solid #7a4c29;
+  background: linear-gradient(var(--wood), #3d2312);
+  box-shadow: 0 -4px 12px #0006;
+}
+
+.notepad {
+  display: flex;
+  flex: 1;
+  align-items: center;
+  justify-content: space-between;
+  gap: 12px;
+  min-height: 68px;
+  padding: 4px 12px 4px 38px;
+  border-radius: 2px;
+  outline: none;
+  background: linear-gradient(90deg, transparent 24px, #e39a94 0 26px, transparent 0) var(--paper);
+}
+h2 { margin: 0; font-size: 1.2rem; font-weight: 700; line-height: 1.2 }
+p { margin: 0; line-height: 1.2 }
+.solves { color: var(--good) }
+.short { color: var(--string) }
+
+.notes { margin: 0; padding: 0; font: 700 .92rem/1.3 var(--typewriter); list-style: none }
+.notes li { margin: 0; animation: type-out .9s steps(40) }
+
+button { flex: none; height: 52px; padding: 0 22px; font-size: 1.15rem; font-weight: 700 }
+#end-day { width: 196px; padding: 0; border: 1px solid #ffffff55; background: #0003; color: var(--paper); line-height: 1.1 }
+#end-day:hover { background: #0006 }
+#end-day.due { background: var(--brass); color: var(--ink) }
+#end-day small { display: block; color: inherit; font-size: .82rem; font-weight: 400 }
+
+@keyframes type-out {
+  from { clip-path: inset(0 100% 0 0) }
+  to { clip-path: inset(0) }
+}
