@@ -6,6 +6,7 @@ import ./rules/deal { SeasonNumber, deal }
 import ./rules/facts { Question }
 import ./rules/moves { Move, make_move, replay }
 import ./rules/outing { plan_outing, toggle }
+import ./rules/stories { Story }
 
 data SavedGame is Json { season: SeasonNumber = 1, moves: List<Move> = [] }
 
@@ -39,6 +40,8 @@ pub fn go_out() {
   play(:follow(outing.lead, outing.questions))
   @picks.clear()
 }
+
+pub fn close(story: Story) { play(:close(story)) }
 
 // Night lasts a moment, so that a double click doesn't throw a day away.
 pub action end_day() {

@@ -53,3 +53,10 @@ figure {
 .suspect:nth-child(odd) figure { rotate: 2.5deg }
 figure > :global(svg) { width: 100%; height: 100% }
 figcaption { margin: 0; color: var(--ink); font-size: .82em; font-weight: 700; line-height: 1.6; text-align: center; white-space: nowrap }
+
+/* A case's pin is in its corner nearest the middle, so that no string crosses its words. */
+.cases { display: contents }
+.case-place { position: relative; display: grid; grid-template-columns: minmax(0, 1fr); padding: .55em .8em; --tilt: -.8deg }
+.case-place:nth-child(4n + 2), .case-place:nth-child(4n + 3) { --tilt: .9deg }
+.case-place .pin { left: 93%; top: 8%; font-size: 1.15em }
+.case-place:nth-child(even) .pin { left: 7% }

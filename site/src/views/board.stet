@@ -1,8 +1,12 @@
 // The corkboard, with a column for each villager and a row for each topic.
 import icons { Icon }
+import ../game
+import ../rules/deal { places }
 import ../rules/facts { Question, Topic, Villager }
+import ./case_file { CaseFile }
 import ./fact_card { FactPlace }
 import ./findings { topic_icon }
+import ./layout { case_in_place }
 import ./portrait { Portrait }
 
 pub view Board() {
@@ -13,6 +17,16 @@ pub view Board() {
       for topic in Topic.all {
         <TopicLabel topic={topic}/>
         for villager in Villager.all { <FactPlace question={Question { villager, topic }}/> }
+      }
+    </section>
+    <section class="cases" aria-label="Cases">
+      for place in 0..places {
+        <div class="case-place">
+          if case_in_place(game.agency, place) is some(case) {
+            <CaseFile key={case.story} case={case}/>
+          }
+          <span class="pin"></span>
+        </div>
       }
     </section>
   </div>

@@ -1,0 +1,49 @@
+import test_tabs { css, open_tab }
+import ./steps { buy, end_days, text }
+
+with test_tabs
+
+test "a case shows its fee, its deadline, and what each proof needs and costs" {
+  tab = open_tab("/")
+  expect text(tab, ".fee") == "£14 fee | £17 fee | £16 fee"
+  expect text(tab, ".deadline") == "Due in 2 days | Due in 2 days | Due in 3 days"
+  expect text(tab, "#case-tuba .to-go") == "£18 | £19 | £22"
+  first_clue = css("#case-tuba li:first-child .clue:first-child")
+  expect tab.attribute(first_clue, "aria-label") == "Needs Major Bunting's shopping"
+  tab.click(first_clue)
+  tab.click("Pay £12")
+  expect text(tab, "#case-tuba .to-go") == "£6 | £19 | £22"
+  expect tab.count(css(".clue.pinned")) == 3 and tab.count(css(".collect")) == 0
+}
+
+test "one fact helps to close two cases, and each pays its fee once" {
+  tab = open_tab("/")
+  buy(tab, ["vicar-past", "baker-past"])
+  tab.click("Name the culprit for £17")
+  expect text(tab, "#case-trophies .ending")
+    == "Mrs Crumb swapped the cups so that the boar would feel appreciated."
+  end_days(tab, 1)
+  buy(tab, ["major-shopping"])
+  tab.click("Name the culprit for £16")
+  tab.reload()
+  expect text(tab, "#purse") == "£49" and text(tab, "#solved") == "2"
+  expect tab.count(css(".collect")) == 0
+}
+
+test "a fee that's forgotten on its last day is collected that night" {
+  tab = open_tab("/")
+  end_days(tab, 2)
+  expect text(tab, "#case-trophies .deadline") == "Due tonight"
+  buy(tab, ["vicar-past", "baker-past"])
+  end_days(tab, 1)
+  expect text(tab, "#purse") == "£51"
+}
+
+test "a case goes cold after its deadline, and a late proof earns nothing" {
+  tab = open_tab("/")
+  end_days(tab, 3)
+  buy(tab, ["vicar-past", "baker-past"])
+  expect text(tab, "#case-trophies .stamp").lower_ascii() == "gone cold · £17 lost"
+  end_days(tab, 1)
+  expect text(tab, "#purse") == "£37" and text(tab, "#solved") == "0"
+}
