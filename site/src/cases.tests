@@ -19,12 +19,12 @@ test "a case shows its fee, its deadline, and what each proof needs and costs" {
 test "one fact helps to close two cases, and each pays its fee once" {
   tab = open_tab("/")
   buy(tab, ["vicar-past", "baker-past"])
-  tab.click("Name the culprit for £17")
+  tab.click("Name the culprit, collect £17")
   expect text(tab, "#case-trophies .ending")
     == "Mrs Crumb swapped the cups so that the boar would feel appreciated."
   end_days(tab, 1)
   buy(tab, ["major-shopping"])
-  tab.click("Name the culprit for £16")
+  tab.click("Name the culprit, collect £16")
   tab.reload()
   expect text(tab, "#purse") == "£49" and text(tab, "#solved") == "2"
   expect tab.count(css(".collect")) == 0

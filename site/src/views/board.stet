@@ -8,6 +8,8 @@ import ./fact_card { FactPlace }
 import ./findings { topic_icon }
 import ./layout { case_in_place }
 import ./portrait { Portrait }
+import ./red_string { RedString }
+import ./spotlight
 
 pub view Board() {
   <div class="board">
@@ -18,10 +20,15 @@ pub view Board() {
         <TopicLabel topic={topic}/>
         for villager in Villager.all { <FactPlace question={Question { villager, topic }}/> }
       }
+      <RedString/>
     </section>
     <section class="cases" aria-label="Cases">
       for place in 0..places {
-        <div class="case-place">
+        <div
+          class="case-place"
+          on.pointerenter={spotlight.point_at_place(place)}
+          on.pointerleave={spotlight.point_at_place(none)}
+        >
           if case_in_place(game.agency, place) is some(case) {
             <CaseFile key={case.story} case={case}/>
           }
@@ -33,10 +40,13 @@ pub view Board() {
 }
 
 view Mugshot(villager: Villager) {
-  <div class="suspect">
+  live guilt = game.agency.closures.count((_, closure) => closure.case.culprit == villager)
+
+  <div class="suspect" id="suspect-{villager.name}">
     <figure data-tip={villager.role}>
       <Portrait villager={villager}/>
       <figcaption>{villager.title}</figcaption>
+      if @guilt > 0 { <span class="guilt">"Did it ×{@guilt}"</span> }
     </figure>
     <span class="pin"></span>
   </div>

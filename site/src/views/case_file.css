@@ -24,7 +24,8 @@ li::before { content: "or"; flex: none; width: 1em; color: var(--faded-ink); fon
 li:first-child::before { content: "" }
 li:hover { background: #0000000f }
 li.finished { background: #cfe6c4; color: var(--good); font-weight: 700 }
-.to-go { margin-left: auto; font-size: .88em }
+.to-go { margin-left: auto; font-size: .88em; line-height: .9; text-align: right; white-space: nowrap }
+li:not(.finished) .to-go::after { content: "to go"; display: block; color: var(--faded-ink); font-size: .8em }
 
 .clue {
   position: relative;
@@ -46,6 +47,7 @@ li.finished { background: #cfe6c4; color: var(--good); font-weight: 700 }
 .clue > :global(svg:first-child) { width: 1.7em; height: 1.7em }
 .clue > :global(svg:last-child) { width: 1.05em; height: 1.05em; margin: 0 .15em; stroke-width: 2.4 }
 .clue[aria-disabled=true] { cursor: default }
+.clue.lit { box-shadow: 0 0 0 2px var(--string) }
 .clue[aria-pressed=true] { background: #fff27a; box-shadow: 0 0 0 2px var(--ink) }
 .clue.pinned { background: var(--topic); color: #fff }
 .clue.pinned::after {

@@ -6,6 +6,7 @@ import ../rules/outing { cost_to_finish }
 import ../rules/season { Case, Proof }
 import ./findings { topic_icon }
 import ./portrait { Portrait }
+import ./spotlight
 
 pub view CaseFile(case: Case) {
   live is_open = game.agency.is_open(case)
@@ -51,7 +52,7 @@ table deadline_words(days_after_today: Int) -> Text {
 view Terms(case: Case) {
   if game.agency.can_close(case) {
     <button class="collect" on.click={game.close(case.story)}>
-      "Name the culprit for £{case.fee}"
+      "Name the culprit, collect £{case.fee}"
     </button>
   } else {
     <p class="terms">
@@ -85,12 +86,15 @@ view Clue(question: Question) {
 
   <button
     class="plain clue topic-{question.topic.name}"
+    class.lit={spotlight.is_pointed_at(question)}
     class.pinned={@is_pinned}
     aria-label={@label}
     aria-pressed={game.picks.has(question)}
     aria-disabled={@is_pinned or not game.can_go_out}
     data-tip={@label}
     on.click={game.pick(question)}
+    on.pointerenter={spotlight.point_at_fact(question)}
+    on.pointerleave={spotlight.point_at_fact(none)}
   >
     <Portrait villager={question.villager}/>
     <Icon name={topic_icon(question.topic)}/>

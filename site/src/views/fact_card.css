@@ -34,7 +34,7 @@
 }
 .fact > :global(svg) { width: 1.9em; height: 1.9em; color: var(--topic); stroke-width: 1.7 }
 .fact span { font-size: .88em; font-weight: 700; line-height: 1.05 }
-.fact:hover, .fact:focus { z-index: 4; scale: 1.06 }
+.fact:hover, .fact:focus { z-index: 5; scale: 1.06 }
 
 .tag {
   z-index: 3;
@@ -45,8 +45,9 @@
   corner-shape: bevel;
   background: var(--manila);
 }
-.tag[aria-disabled=true] { opacity: 1; background: #d9c08b; cursor: default }
+.tag[aria-disabled=true] { opacity: 1; background: #e2cc9c; cursor: default }
 .tag[aria-disabled=false]:hover { scale: 1.08; rotate: 0deg }
+.lit > button { box-shadow: 0 0 0 2px #fff, 0 0 1em .2em #fff6c9 }
 .tag[aria-pressed=true] { scale: 1.1; background: #fff27a; box-shadow: 0 0 0 3px var(--ink), 2px 6px 8px #0008 }
 .price { font-size: 1.3em; font-weight: 700; line-height: 1 }
 .gossip { display: flex; align-items: center; height: 1.1em; color: #a83c08; font-size: .9em; font-weight: 700 }

@@ -5,9 +5,18 @@ import ../rules/facts { Fact, Question }
 import ../rules/gossip { clients_wanting, gossip_about, overheard }
 import ../rules/outing { lowest_price }
 import ./findings { finding, sentence }
+import ./spotlight
 
 pub view FactPlace(question: Question) {
-  <div class="place topic-{question.topic.name}">
+  <div
+    class="place topic-{question.topic.name}"
+    id="place-{question.villager.name}-{question.topic.name}"
+    class.lit={spotlight.lights_up(question)}
+    on.pointerenter={spotlight.point_at_fact(question)}
+    on.pointerleave={spotlight.point_at_fact(none)}
+    on.focusin={spotlight.point_at_fact(question)}
+    on.focusout={spotlight.point_at_fact(none)}
+  >
     if game.agency.pins.get(question) is some(pin) {
       <FactCard fact={pin.fact}/>
     } else {
