@@ -81,3 +81,42 @@ test "a damaged save starts a fresh game" {
   buy(tab, ["ned-shed"])
   expect text(tab, "#purse") == "£35"
 }
+
+test "a teapot cuts the price of an interview that's already planned, but not of an archive" {
+  tab = open_tab("/")
+  tab.click("Old Ned's alibi")
+  tab.click("Old Ned's past")
+  expect text(tab, "#pay") == "Pay £19"
+  tab.click("Fittings")
+  tab.click("Good teapot: buy for £9")
+  expect text(tab, ".owned h3") == "Good teapot"
+  tab.click("Close")
+  expect text(tab, "#pay") == "Pay £15" and text(tab, "#purse") == "£31"
+  expect text(tab, "#tag-ned-past .price") == "£7"
+  tab.click("Mrs Crumb's past")
+  expect text(tab, "#pay") == "Pay £15"
+  expect text(tab, ".tag[aria-pressed=true] .price") == "£6 | £9"
+}
+
+test "a bicycle makes room for a third question, and a telephone counts future cases" {
+  tab = open_tab("/")
+  tab.click("Fittings")
+  tab.click("Bicycle: buy for £5")
+  tab.click("Party line: buy for £3")
+  tab.click("Close")
+  expect text(tab, "#tag-vicar-shed .gossip") == "1"
+    and text(tab, "#tag-major-alibi .gossip") == "4"
+  buy(tab, ["ned-alibi", "ned-shed", "ned-past"])
+  expect tab.count(css(".fact")) == 3 and text(tab, "#purse") == "£8"
+  tab.click("Fittings")
+  expect tab.is_disabled("Good teapot: buy for £9")
+}
+
+test "the notes for beginners give way to cases, and can be read again" {
+  tab = open_tab("/")
+  expect tab.count(css(".note")) == 3
+  end_days(tab, 2)
+  expect tab.count(css(".note")) == 0
+  tab.click("How to play")
+  expect tab.count(css(".note")) == 3
+}

@@ -4,6 +4,7 @@ import storage
 import ./rules/agency { Refusal }
 import ./rules/deal { SeasonNumber, deal }
 import ./rules/facts { Question }
+import ./rules/fittings { Fitting }
 import ./rules/moves { Move, make_move, replay }
 import ./rules/outing { plan_outing, toggle }
 import ./rules/stories { Story }
@@ -42,6 +43,8 @@ pub fn go_out() {
 }
 
 pub fn close(story: Story) { play(:close(story)) }
+
+pub fn install(fitting: Fitting) { play(:install(fitting)) }
 
 // Night lasts a moment, so that a double click doesn't throw a day away.
 pub action end_day() {

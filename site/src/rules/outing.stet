@@ -27,13 +27,21 @@ fn leads_to(question: Question) -> [Lead; 2] {
 }
 
 // What a fact costs from the cheaper of its two leads.
-pub fn lowest_price(agency: Agency, question: Question) -> Int {
+fn lowest_price(agency: Agency, question: Question) -> Int {
   [interview, archive] = leads_to(question)
   min(agency.price(interview, question), agency.price(archive, question))
 }
 
 pub fn cost_to_finish(agency: Agency, proof: Proof) -> Int {
   agency.missing(proof).sum(question => lowest_price(agency, question))
+}
+
+// What a fact would cost on the outing that picking it leads to, so that the tags add up to the
+// bill.
+pub fn tag_price(agency: Agency, picks: [Question], question: Question) -> Int {
+  others = picks.filter(pick => pick != question)
+  lead = cheapest_lead(agency, toggle(agency, others, question)) else panic("picks share a lead")
+  agency.price(lead, question)
 }
 
 // Picks a question, or puts it back. The oldest picks make way if they can't share its outing.

@@ -3,6 +3,7 @@ import icons { Icon }
 import ../game
 import ../rules/deal { places }
 import ../rules/facts { Question, Topic, Villager }
+import ./advice { Note, Tip }
 import ./case_file { CaseFile }
 import ./fact_card { FactPlace }
 import ./findings { topic_icon }
@@ -31,6 +32,8 @@ pub view Board() {
         >
           if case_in_place(game.agency, place) is some(case) {
             <CaseFile key={case.story} case={case}/>
+          } else {
+            <Note tip={Tip.all[place % Tip.all.size]}/>
           }
           <span class="pin"></span>
         </div>

@@ -3,7 +3,7 @@ import icons { Icon }
 import ../game
 import ../rules/facts { Fact, Question }
 import ../rules/gossip { clients_wanting, gossip_about, overheard }
-import ../rules/outing { lowest_price }
+import ../rules/outing { tag_price }
 import ./findings { finding, sentence }
 import ./spotlight
 
@@ -34,7 +34,7 @@ view FactCard(fact: Fact) {
 }
 
 view PriceTag(question: Question) {
-  live price = lowest_price(game.agency, question)
+  live price = tag_price(game.agency, game.picks, question)
   live clients = clients_wanting(game.agency, question)
   live talk = gossip_about(game.agency, question)
   live exact = overheard(game.agency, question)

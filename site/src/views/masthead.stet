@@ -1,6 +1,7 @@
 // The agency's nameplate, the calendar and the purse.
 import ../game
 import ../rules/season { last_day }
+import ./menu { Menu }
 
 pub view Masthead() {
   <header>
@@ -13,6 +14,7 @@ pub view Masthead() {
       <div><dt>"Purse"</dt><dd id="purse" key={game.agency.purse}>"£{game.agency.purse}"</dd></div>
       <div><dt>"Solved"</dt><dd id="solved">"{game.agency.closures.size}"</dd></div>
     </dl>
+    <Menu/>
   </header>
 }
 
