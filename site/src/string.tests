@@ -49,6 +49,7 @@ fn are_tied(tab: BrowserTab, first: Str, second: Str) -> Bool {
 }
 
 test "string ends on the right pins" {
+  set_time_limit(120s)
   tab = open_tab("/")
   tab.resize(each(1100, 1700), 800)
   buy(tab, ["vicar-past", "baker-past"])

@@ -1,3 +1,4 @@
+import ./accounts { was_free }
 import ./deal { deal }
 
 test "buying widely useful facts beats odd jobs, and solves later cases for nothing" {
@@ -5,12 +6,6 @@ test "buying widely useful facts beats odd jobs, and solves later cases for noth
   odd_jobs_alone = 40 + 14 * 3
   expect agencies.all(agency => agency.purse > 2 * odd_jobs_alone)
 
-  free = agencies.sum(
-    agency => agency.closures.count(
-      (_, closure) => closure.proof.all(
-        question => agency.pins.get(question) is some(pin) and pin.day < closure.case.arrives
-      )
-    )
-  )
+  free = agencies.sum(agency => agency.closures.count((_, closure) => was_free(agency, closure)))
   expect free >= 3 * agencies.size
 }

@@ -3,9 +3,11 @@ import icons { Drawing, Icon }
 import ./advice { Advice }
 import ./folder { Folder }
 import ./office { Office }
+import ./records { Records }
 
 table Drawer | title: Str    | icon: Drawing {
   office     | "Fittings"    | icons.bike
+  records    | "Records"     | icons.book_open
   advice     | "How to play" | icons.lightbulb
 }
 
@@ -21,6 +23,7 @@ pub view Menu() {
     <Folder title={drawer.title} on.close={@opened = none}>
       match drawer {
         :office => <Office/>
+        :records => <Records/>
         :advice => <Advice/>
       }
     </Folder>

@@ -1,0 +1,35 @@
+import test_tabs { css, open_tab }
+import ./steps { buy, end_days, text }
+
+with test_tabs
+
+test "the records say so when there's nothing in them" {
+  tab = open_tab("/")
+  tab.click("Records")
+  expect tab.is_visible("Nothing is solved yet. The village sleeps uneasily.")
+  tab.click("Dossiers")
+  expect tab.count(css("li", text: "Nothing is known, which is suspicious in itself.")) == 6
+}
+
+test "the records have each solved case, each fact and each payment" {
+  tab = open_tab("/")
+  buy(tab, ["vicar-past", "baker-past"])
+  end_days(tab, 2)
+  buy(tab, ["major-grudge"])
+  expect text(tab, ".fact") == "Back end of the horse | Banned yodeller | Canal pirate"
+
+  tab.click("Records")
+  expect text(tab, ".receipt") == "Mrs Pectin paid £17 on day 1."
+  expect tab.texts(css(".known li")) == [
+    "Reverend Pew came here after being banned from yodelling in four cantons.",
+    "Mrs Crumb came here after years of piracy on the Grand Union Canal.",
+  ]
+
+  tab.click("Dossiers")
+  expect text(tab, "article:first-child .known")
+    == "Major Bunting broods on one thing: twelve pantomimes as the back of the horse."
+
+  tab.click("Ledger")
+  expect text(tab, "td .in, td .out") == "+£40 | −£6 | −£6 | +£17 | +£3 | −£8"
+  expect text(tab, ".balance") == "In the purse: £40"
+}

@@ -1,0 +1,75 @@
+// The agency's books, worked out from what it has done.
+import ./agency { Agency, Closure, Pin, Purchase, odd_job_pay, starting_purse }
+import ./facts { Question }
+
+pub data Entry { day: Int, item: Text, amount: Int }
+
+pub fn ledger(agency: Agency) -> List<Entry> {
+  claim total(result) == agency.purse
+
+  savings: List<Entry> = [Entry { day: 1, item: "Life savings", amount: starting_purse }]
+  fittings = agency.purchases.map(purchase_entry)
+  facts = agency.pins.values().map(fact_entry)
+  fees = agency.closures.values().map(fee_entry)
+  jobs = agency.odd_job_days.map(odd_job_entry)
+  prove total(fittings) == -agency.purchases.sum(purchase => Int(purchase.fitting.cost))
+  prove total(facts) == -agency.pins.values().sum(pin => pin.paid)
+  prove total(fees) == agency.closures.values().sum(closure => closure.case.fee)
+  prove total(jobs) == agency.odd_job_days.size * odd_job_pay
+  (savings + fittings + facts + fees + jobs).sorted_by(entry => entry.day)
+}
+
+spec fn total(entries: [Entry]) -> Int { entries.sum(entry => entry.amount) }
+
+fn purchase_entry(purchase: Purchase) -> Entry {
+  Entry { day: purchase.day, item: purchase.fitting.title, amount: -Int(purchase.fitting.cost) }
+}
+
+fn fact_entry(pin: Pin) -> Entry {
+  Entry { day: pin.day, item: pin.fact.question.title(), amount: -pin.paid }
+}
+
+fn fee_entry(closure: Closure) -> Entry {
+  Entry { day: closure.day, item: closure.case.story.title, amount: closure.case.fee }
+}
+
+const odd_jobs: List<Text> = [
+  "Talked a cat out of a tree",
+  "Found some spectacles, on the client's head",
+  "Tailed a husband to the allotments",
+  "Guarded a cooling pie",
+  "Traced a funny smell",
+]
+
+fn odd_job_entry(day: Int) -> Entry {
+  Entry { day, item: odd_jobs[day.floor_mod(odd_jobs.size)], amount: odd_job_pay }
+}
+
+// The purse at the start of the season, and then at the end of each day so far.
+pub fn purse_by_day(agency: Agency) -> List<Int> {
+  entries = ledger(agency)
+  var purses: List<Int> = [starting_purse]
+  for day in 1..agency.day {
+    purses.push(entries.filter(entry => entry.day <= day).sum(entry => entry.amount))
+  }
+
+  purses
+}
+
+// Whether a whole proof was on the board before the client had even called.
+pub fn was_free(agency: Agency, closure: Closure) -> Bool {
+  closure.case.proofs.any(
+    proof => proof.all(
+      question => agency.pins.get(question) is some(pin) and pin.day < closure.case.arrives
+    )
+  )
+}
+
+pub fn times_used(agency: Agency, question: Question) -> Int {
+  agency.closures.count((_, closure) => closure.proof.has(question))
+}
+
+pub fn best_buy(agency: Agency) -> Pin? {
+  if agency.closures.is_empty() { return none }
+  agency.pins.values().max_by(pin => (times_used(agency, pin.fact.question), -pin.paid))
+}
