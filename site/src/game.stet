@@ -1,12 +1,14 @@
 // The game in progress, which is saved in the browser after every move.
 import json { Json }
 import storage
+import ./rules/accounts { purse_by_day }
 import ./rules/agency { Refusal }
-import ./rules/deal { SeasonNumber, deal }
+import ./rules/deal { SeasonNumber, deal, season_after }
 import ./rules/facts { Question }
 import ./rules/fittings { Fitting }
 import ./rules/moves { Move, make_move, replay }
 import ./rules/outing { plan_outing, toggle }
+import ./rules/rival
 import ./rules/stories { Story }
 
 data SavedGame is Json { season: SeasonNumber = 1, moves: List<Move> = [] }
@@ -17,10 +19,20 @@ live saved = storage.slot("game", SavedGame {}, on.outside_change: @picks.clear(
 pub var picks = List<Question>()
 
 pub live season_number = @saved.value.season
+pub live next_season = season_after(@season_number)
 pub live season = deal(@season_number)
 pub live agency = replay(@season, @saved.value.moves)
 pub live plan = plan_outing(@agency, @picks)
 pub live can_go_out = not @agency.has_been_out and not @agency.is_over()
+pub live is_under_way = not @saved.value.moves.is_empty() and not @agency.is_over()
+
+pub live rival_agency = rival.play(@season)
+pub live rival_purses = purse_by_day(@rival_agency)
+
+pub fn start(number: SeasonNumber) {
+  @picks.clear()
+  @saved.set(SavedGame { season: number })
+}
 
 // Saves a move if the rules allow it, and no other tab has changed the game that it was meant for.
 fn play(move: Move) {

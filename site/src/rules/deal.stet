@@ -6,6 +6,8 @@ import ./stories { Story, openers }
 
 pub type SeasonNumber = Int where 1 <= it <= 9999, "Choose a number from 1 to 9999."
 
+pub fn season_after(number: SeasonNumber) -> SeasonNumber { SeasonNumber.of(number + 1) else 1 }
+
 // The board has room for this many cases, which take its places in turn.
 pub const places = 6
 

@@ -1,6 +1,7 @@
 // How to play. The notes hang in the board's empty places until cases arrive to cover them.
 import icons { Icon }
 import ../rules/agency { odd_job_pay }
+import ../rules/rival
 import ../rules/season { last_day }
 
 pub type Tip = goal | proofs | overlap
@@ -10,7 +11,7 @@ pub view Note(tip: Tip) {
     match tip {
       :goal => {
         <h3>"Welcome, detective"</h3>
-        <p>"Make as much as you can in the {last_day} days before the fête."</p>
+        <p>"Out-earn {rival.name} in the {last_day} days before the fête."</p>
         <p>
           "You get one outing a day. Pick price tags from one row or one column, and pay. Each fact stays up for good."
         </p>

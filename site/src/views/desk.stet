@@ -5,6 +5,7 @@ import ../rules/agency { odd_job_pay }
 import ../rules/outing { Outing }
 import ../rules/season { last_day }
 import ./findings { sentence }
+import ./gazette { Gazette }
 
 pub view Desk() {
   <footer class="desk">
@@ -21,7 +22,7 @@ pub view Desk() {
         <Prompt/>
       }
     </div>
-    if not game.agency.is_over() { <EndDay/> }
+    if game.agency.is_over() { <Gazette/> } else { <EndDay/> }
   </footer>
 }
 

@@ -1,5 +1,6 @@
 // The agency's nameplate, the calendar and the purse.
 import ../game
+import ../rules/rival
 import ../rules/season { last_day }
 import ./menu { Menu }
 
@@ -13,6 +14,9 @@ pub view Masthead() {
     <dl>
       <div><dt>"Purse"</dt><dd id="purse" key={game.agency.purse}>"£{game.agency.purse}"</dd></div>
       <div><dt>"Solved"</dt><dd id="solved">"{game.agency.closures.size}"</dd></div>
+      <div data-tip="Your rivals have the same cases. This was their purse this morning.">
+        <dt>{rival.name}</dt><dd id="rival">"£{game.rival_purses[game.agency.day - 1]}"</dd>
+      </div>
     </dl>
     <Menu/>
   </header>

@@ -1,14 +1,17 @@
 // The masthead's buttons, and the folders that they open.
 import icons { Drawing, Icon }
+import ../game
 import ./advice { Advice }
 import ./folder { Folder }
 import ./office { Office }
 import ./records { Records }
+import ./season_picker { SeasonPicker }
 
 table Drawer | title: Str    | icon: Drawing {
   office     | "Fittings"    | icons.bike
   records    | "Records"     | icons.book_open
   advice     | "How to play" | icons.lightbulb
+  seasons    | "Seasons"     | icons.calendar
 }
 
 pub view Menu() {
@@ -16,7 +19,10 @@ pub view Menu() {
 
   <nav aria-label="The agency">
     for drawer in Drawer.all {
-      <button on.click={@opened = drawer}><Icon name={drawer.icon}/>{drawer.title}</button>
+      <button on.click={@opened = drawer}>
+        <Icon name={drawer.icon}/>
+        if drawer == :seasons { "Season {game.season_number}" } else { {drawer.title} }
+      </button>
     }
   </nav>
   if @opened is some(drawer) {
@@ -25,6 +31,7 @@ pub view Menu() {
         :office => <Office/>
         :records => <Records/>
         :advice => <Advice/>
+        :seasons => <SeasonPicker on.start={@opened = none}/>
       }
     </Folder>
   }

@@ -1,0 +1,64 @@
+import test_tabs { css, open_tab }
+import ./steps { buy, end_days, text }
+
+with test_tabs
+
+test "a season of odd jobs makes a poor headline and a flat chart" {
+  tab = open_tab("/")
+  end_days(tab, 14)
+  expect text(tab, "dialog h3").lower_ascii() == "village asks what the string is for"
+  expect text(tab, ".figures dd") == "£82 | {text(tab, "#rival")} | 0 of 20 | 0"
+  expect tab.count(css("#best-buy")) == 0
+
+  // The scale runs to £400 over 150 units, upward from 160.
+  points = tab.attribute(css(".yours"), "points") else ""
+  expect points.starts_with("44,145 80,144 116,143 ") and points.ends_with(" 548,130")
+
+  tab.click("Close")
+  expect tab.is_disabled("Old Ned's shed") and tab.count(css("#end-day")) == 0
+  tab.click("Read the Gazette")
+  tab.click("On to season 2")
+  expect text(tab, "#today") == "Day 1 of 14" and tab.is_visible("Season 2")
+}
+
+// These eight facts cost £70. They close the marrows (£14), tuba (£16), bells (£17), maypole (£21),
+// wellies (£18), sheep (£20), gnomes (£20) and letters (£20). The last four arrive after day 4.
+test "facts that are bought in the first four days go on closing cases all season" {
+  tab = open_tab("/")
+  for outing in [
+    ["major-shopping", "major-grudge"],
+    ["lady-shopping", "vicar-shopping"],
+    ["baker-past", "postmistress-past"],
+    ["ned-alibi", "ned-past"],
+  ] {
+    buy(tab, outing)
+    end_days(tab, 1)
+  }
+
+  end_days(tab, 10)
+  expect text(tab, ".figures dd") == "£{40 - 70 + 146 + 30} | £306 | 8 of 20 | 4"
+  expect text(tab, "#best-buy")
+    == "Your best buy was Major Bunting's grudge, which cost £8 and helped to close 5 cases."
+  expect (tab.attribute(css(".theirs"), "points") else "").ends_with(" 548,46")
+  tab.click("Try this season again")
+  expect tab.count(css(".fact")) == 0 and tab.is_visible("Season 1")
+}
+
+test "choosing a season warns first, and changes nothing until it's confirmed" {
+  tab = open_tab("/")
+  buy(tab, ["ned-shed"])
+  tab.click("Season 1")
+  expect tab.is_visible("Starting a season clears your board.")
+  tab.type("Season number", each("", "0", "10000", "tuba"))
+  expect tab.is_disabled("Start the season")
+  tab.press("escape")
+  expect text(tab, "#purse") == "£35"
+
+  tab.click("Season 1")
+  tab.type("Season number", "9999")
+  tab.click("Start the season")
+  tab.reload()
+  expect text(tab, "#purse") == "£40" and text(tab, "#rival") == "£40"
+  tab.click("Season 9999")
+  expect tab.value("Season number") == "1"
+}

@@ -1,0 +1,58 @@
+// The front page that sums up a season.
+import ../game
+import ../rules/accounts { best_buy, purse_by_day, times_used, was_free }
+import ../rules/rival
+import ../rules/verdict { rank }
+import ./case_file { Ending }
+import ./folder { Folder }
+import ./purse_chart { PurseChart }
+
+// The paper opens by itself when the season ends.
+pub view Gazette() {
+  var is_open = true
+
+  <button class="primary" on.click={@is_open = true}>"Read the Gazette"</button>
+  if @is_open and not game.end_day.running {
+    <Folder title="The Much Meddling Gazette" on.close={@is_open = false}><FrontPage/></Folder>
+  }
+}
+
+view FrontPage() {
+  live verdict = rank(game.agency.purse, game.rival_agency.purse)
+
+  <hgroup><h3>{@verdict.headline}</h3><p>{@verdict.remark}</p></hgroup>
+  <Figures/>
+  <PurseChart yours={purse_by_day(game.agency)} theirs={game.rival_purses}/>
+  <div class="stories">
+    if game.agency.closures.get(:mastermind) is some(closure) {
+      <Ending case={closure.case}/>
+    } else {
+      <p>"Whoever was behind it all is still at large, and judging the jam."</p>
+    }
+    if best_buy(game.agency) is some(pin) {
+      uses = times_used(game.agency, pin.fact.question).with_noun("case", "cases")
+      <p id="best-buy">
+        "Your best buy was {pin.fact.question.title()}, which cost £{pin.paid} and helped to close {uses}."
+      </p>
+    }
+  </div>
+  <footer>
+    <button on.click={game.start(game.season_number)}>"Try this season again"</button>
+    <button class="primary" on.click={game.start(game.next_season)}>
+      "On to season {game.next_season}"
+    </button>
+  </footer>
+}
+
+view Figures() {
+  live free = game.agency.closures.count((_, closure) => was_free(game.agency, closure))
+
+  <dl class="figures">
+    <div><dt>"Your purse"</dt><dd>"£{game.agency.purse}"</dd></div>
+    <div><dt>{rival.name}</dt><dd>"£{game.rival_agency.purse}"</dd></div>
+    <div>
+      <dt>"Cases solved"</dt><dd>"{game.agency.closures.size} of {game.season.cases.size}"</dd>
+    </div>
+    <div><dt>"Proved on arrival"</dt><dd>"{@free}"</dd></div>
+  </dl>
+}

@@ -1,0 +1,24 @@
+// Starts another season, by its number.
+import ../game
+import ../rules/deal { SeasonNumber }
+
+pub view SeasonPicker(on.start) {
+  var number: SeasonNumber? = game.next_season
+
+  fn start() {
+    game.start(@number else return)
+    on.start()
+  }
+
+  <form on.submit={start()}>
+    <p>
+      "This is season {game.season_number}. A number always deals the same cases and secrets, "
+      "so you can give one to a friend and compare purses."
+    </p>
+    <label>"Season number" <input inputmode="numeric" autofocus value={edit @number}/></label>
+    if game.is_under_way {
+      <p class="alert warning">"Starting a season clears your board."</p>
+    }
+    <footer><button class="primary" disabled={@number is none}>"Start the season"</button></footer>
+  </form>
+}
