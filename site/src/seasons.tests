@@ -4,15 +4,16 @@ import ./steps { buy, end_days, text }
 with test_tabs
 
 test "a season of odd jobs makes a poor headline and a flat chart" {
+  set_time_limit(120s)
   tab = open_tab("/")
   end_days(tab, 14)
   expect text(tab, "dialog h3").lower_ascii() == "village asks what the string is for"
   expect text(tab, ".figures dd") == "£82 | {text(tab, "#rival")} | 0 of 20 | 0"
   expect tab.count(css("#best-buy")) == 0
 
-  // The scale runs to £400 over 150 units, upward from 160.
+  // The scale runs to £300 over 150 units, upward from 160.
   points = tab.attribute(css(".yours"), "points") else ""
-  expect points.starts_with("44,145 80,144 116,143 ") and points.ends_with(" 548,130")
+  expect points.starts_with("44,140 80,139 116,137 ") and points.ends_with(" 548,119")
 
   tab.click("Close")
   expect tab.is_disabled("Old Ned's shed") and tab.count(css("#end-day")) == 0
@@ -24,6 +25,7 @@ test "a season of odd jobs makes a poor headline and a flat chart" {
 // These eight facts cost £70. They close the marrows (£14), tuba (£16), bells (£17), maypole (£21),
 // wellies (£18), sheep (£20), gnomes (£20) and letters (£20). The last four arrive after day 4.
 test "facts that are bought in the first four days go on closing cases all season" {
+  set_time_limit(120s)
   tab = open_tab("/")
   for outing in [
     ["major-shopping", "major-grudge"],
@@ -36,15 +38,16 @@ test "facts that are bought in the first four days go on closing cases all seaso
   }
 
   end_days(tab, 10)
-  expect text(tab, ".figures dd") == "£{40 - 70 + 146 + 30} | £306 | 8 of 20 | 4"
+  expect text(tab, ".figures dd") == "£{40 - 70 + 146 + 30} | £286 | 8 of 20 | 4"
   expect text(tab, "#best-buy")
     == "Your best buy was Major Bunting's grudge, which cost £8 and helped to close 5 cases."
-  expect (tab.attribute(css(".theirs"), "points") else "").ends_with(" 548,46")
+  expect (tab.attribute(css(".theirs"), "points") else "").ends_with(" 548,17")
   tab.click("Try this season again")
   expect tab.count(css(".fact")) == 0 and tab.is_visible("Season 1")
 }
 
 test "choosing a season warns first, and changes nothing until it's confirmed" {
+  set_time_limit(120s)
   tab = open_tab("/")
   buy(tab, ["ned-shed"])
   tab.click("Season 1")

@@ -11,7 +11,7 @@ pub fn season_after(number: SeasonNumber) -> SeasonNumber { SeasonNumber.of(numb
 // The board has room for this many cases, which take its places in turn.
 pub const places = 6
 
-const arrivals = [1, 1, 1, 2, 2, 3, 4, 5, 5, 6, 7, 7, 8, 9, 9, 10, 11, 11, 12, 12]
+const arrivals = [1, 1, 1, 2, 2, 3, 4, 5, 5, 6, 7, 7, 8, 9, 9, 10, 11, 12, 13, 13]
 
 // How often each fact turns up in proofs, in no particular order. A few facts turn up everywhere,
 // which is what makes the cases overlap.

@@ -19,10 +19,10 @@ test "a case has three separate proofs, which all involve the culprit" (number: 
   }
 }
 
-test "a case lasts three days or more, and never shares its place" (number: SeasonNumber) {
+test "a case lasts three days or until the fête, in a place of its own" (number: SeasonNumber) {
   cases = deal(number).cases
   for index, case in cases {
-    expect case.arrives + 2 <= case.deadline <= 14
+    expect min(case.arrives + 2, 14) <= case.deadline <= 14
     if cases.get(index + places) is some(next) { expect case.deadline < next.arrives }
   }
 }

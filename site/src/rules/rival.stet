@@ -8,7 +8,7 @@ import ./season { Season }
 
 pub const name = "Snoop & Daughter"
 
-const pounds_per_flame = 3
+const pounds_per_flame = 2
 
 pub fn play(take season: Season) -> Agency {
   var agency = Agency(season)
