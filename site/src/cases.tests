@@ -47,3 +47,16 @@ test "a case goes cold after its deadline, and a late proof earns nothing" {
   end_days(tab, 1)
   expect text(tab, "#purse") == "£37" and text(tab, "#solved") == "0"
 }
+
+test "each morning says what was paid, what went cold and who has called" {
+  tab = open_tab("/")
+  buy(tab, ["vicar-past", "baker-past"])
+  end_days(tab, 1)
+  expect text(tab, ".notepad p") == "Yesterday's fees came to £17. 2 new clients have called."
+  buy(tab, ["major-shopping", "postmistress-shopping"])
+  end_days(tab, 1)
+  expect text(tab, ".notepad p").ends_with("The board already proves “The Speeding Tortoise”.")
+  end_days(tab, 1)
+  expect text(tab, ".notepad p")
+    == "Yesterday's fees came to £13. “The Missing Marrows” went cold. 1 new client has called."
+}

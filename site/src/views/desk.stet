@@ -6,6 +6,7 @@ import ../rules/outing { Outing }
 import ../rules/season { last_day }
 import ./findings { sentence }
 import ./gazette { Gazette }
+import ./news { morning_news }
 
 pub view Desk() {
   <footer class="desk">
@@ -27,9 +28,15 @@ pub view Desk() {
 }
 
 view Prompt() {
+  live news = morning_news(game.agency)
+
   <div>
     <h2>"Pick up to {game.agency.questions_per_outing()} price tags for today's outing"</h2>
-    <p>"Choose from one column to interview that villager, or from one row to visit an archive."</p>
+    if @news.is_empty() {
+      <p>"Choose from one column to interview a villager, or from one row to visit an archive."</p>
+    } else {
+      <p>{@news}</p>
+    }
   </div>
 }
 
