@@ -22,6 +22,9 @@
 
 html, body { background: var(--wall); color: var(--ink) }
 
+/* A button that takes the focus is scrolled clear of the desk. */
+.board button { scroll-margin-bottom: 150px }
+
 .topic-alibi { --topic: #2c5c8f }
 .topic-shed { --topic: #3c6d2c }
 .topic-grudge { --topic: #7c3a80 }

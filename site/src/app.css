@@ -8,3 +8,7 @@ main {
   padding: 8px 12px 0;
   background: none;
 }
+
+@media (max-width: 700px) {
+  main { padding-inline: 4px }
+}

@@ -120,3 +120,13 @@ test "the notes for beginners give way to cases, and can be read again" {
   tab.click("How to play")
   expect tab.count(css(".note")) == 3
 }
+
+test "the page fits a phone, a tablet and a small laptop" {
+  set_time_limit(120s)
+  tab = open_tab("/")
+  buy(tab, ["postmistress-past", "baker-past"])
+  for width in [360, 768, 1024] {
+    tab.resize(width, 740)
+    expect not tab.overflows_horizontally(css("html"))
+  }
+}

@@ -26,7 +26,7 @@ pub table Story | title: Str              | client: Str          | plea: Str    
   maypole       | "The Shrinking Maypole" | "The Infant School"  | "The children are dancing on their knees."       | "has been sawing off an inch a night for coasters."
   pudding       | "The Ticking Pudding"   | "Cook"               | "It's been at it since Stir-up Sunday."          | "had no sixpence, and stirred in a pocket watch."
   bench         | "The Wandering Bench"   | "Mr and Mrs Doze"    | "We nodded off by the pond and woke in Devon."   | "hitched the bench to the milk lorry for some peace."
-  mastermind    | "Who Is Behind It All?" | "Scotland Yard"      | "One village can't be this silly by accident."   | "planned the whole crime wave, to get out of running the tombola."
+  mastermind    | "The Hidden Mastermind" | "Scotland Yard"      | "One village can't be this silly by accident."   | "planned the whole crime wave, to get out of running the tombola."
 }
 
 pub Story is Json

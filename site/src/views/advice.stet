@@ -23,7 +23,7 @@ pub view Note(tip: Tip) {
           <b>"any one line"</b>
           " by the deadline, and the fee is yours."
         </p>
-        <p>"Click a face to pick its tag."</p>
+        <p>"Click one of those faces to pick its tag."</p>
       }
       :overlap => {
         <h3>"One case seldom pays"</h3>

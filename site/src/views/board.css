@@ -7,7 +7,7 @@
   border-radius: 6px;
   background: url(/cork.svg) #bf8f58;
   box-shadow: inset 0 0 3em #3a1d0899, 0 6px 18px #0009;
-  font-size: clamp(12.5px, 1.06vw, 19px);
+  font-size: clamp(min(12px, 1.02vw), min(1.02vw, 2.1vh - 3px), 21px);
 }
 
 .village {
@@ -19,7 +19,7 @@
 }
 
 .corner, .topic { place-self: center; margin: 0; box-shadow: 1px 2px 4px #3a1d0880; text-align: center; line-height: 1.1 }
-.corner { width: 86%; padding: .7em .2em; rotate: -6deg; background: #fff27a; font-size: .95em; font-style: italic }
+.corner { z-index: 3; width: 86%; padding: .7em .2em; rotate: -6deg; background: #fff27a; font-size: .95em; font-style: italic }
 
 .topic {
   z-index: 3;
@@ -61,3 +61,17 @@ figcaption { margin: 0; color: var(--ink); font-size: .82em; font-weight: 700; l
 .case-place:nth-child(4n + 2), .case-place:nth-child(4n + 3) { --tilt: .9deg }
 .case-place .pin { left: 93%; top: 8%; font-size: 1.15em }
 .case-place:nth-child(even) .pin { left: 7% }
+
+@media (max-width: 999px) {
+  .board { grid-template: auto auto / minmax(0, 1fr); border-width: 4px; font-size: 15px }
+  .village { grid-area: 2 / 1; min-height: 41em; margin: 0 .5em .6em 0; font-size: clamp(10px, 1.9vw, 15px) }
+  .cases { display: grid; grid-area: 1 / 1; grid-auto-columns: 21em; grid-auto-flow: column; padding-block: .2em; overflow-x: auto }
+  .case-place.old { order: 1 }
+}
+
+@media (max-width: 560px) {
+  .corner { visibility: hidden }
+  .topic span { writing-mode: vertical-rl }
+  figcaption { line-height: 1; padding-block: .15em; white-space: normal; min-height: 2.3em; align-content: center }
+  .guilt { right: 0; bottom: 2.3em }
+}

@@ -3,6 +3,7 @@ import icons { Icon }
 import ../game
 import ../rules/deal { places }
 import ../rules/facts { Question, Topic, Villager }
+import ../rules/season { Case }
 import ./advice { Note, Tip }
 import ./case_file { CaseFile }
 import ./fact_card { FactPlace }
@@ -24,22 +25,31 @@ pub view Board() {
       <RedString/>
     </section>
     <section class="cases" aria-label="Cases">
-      for place in 0..places {
-        <div
-          class="case-place"
-          on.pointerenter={spotlight.point_at_place(place)}
-          on.pointerleave={spotlight.point_at_place(none)}
-        >
-          if case_in_place(game.agency, place) is some(case) {
-            <CaseFile key={case.story} case={case}/>
-          } else {
-            <Note tip={Tip.all[place % Tip.all.size]}/>
-          }
-          <span class="pin"></span>
-        </div>
-      }
+      for place in 0..places { <CasePlace place={place}/> }
     </section>
   </div>
+}
+
+view CasePlace(place: Int) {
+  live case = case_in_place(game.agency, place)
+
+  <div
+    class="case-place"
+    class.old={@case is some(case) and ended_before_today(case)}
+    on.pointerenter={spotlight.point_at_place(place)}
+    on.pointerleave={spotlight.point_at_place(none)}
+  >
+    if @case is some(case) {
+      <CaseFile key={case.story} case={case}/>
+    } else {
+      <Note tip={Tip.all[place % Tip.all.size]}/>
+    }
+    <span class="pin"></span>
+  </div>
+}
+
+fn ended_before_today(case: Case) -> Bool {
+  (game.agency.closures.get(case.story)?.day else case.deadline) < game.agency.day
 }
 
 view Mugshot(villager: Villager) {

@@ -42,3 +42,13 @@ button { flex: none; height: 52px; padding: 0 22px; font-size: 1.15rem; font-wei
   from { clip-path: inset(0 100% 0 0) }
   to { clip-path: inset(0) }
 }
+
+@media (max-width: 700px) {
+  .desk { flex-wrap: wrap; gap: 6px; margin: 0 -4px; padding: 6px }
+  .notepad { flex-basis: 100%; min-height: 76px; padding: 4px 10px; background: var(--paper); font-size: .88rem }
+  h2 { font-size: 1rem }
+  .notes { font: .88rem/1.15 var(--font-sans) }
+  button { height: 44px; padding: 0 12px; font-size: 1rem }
+  #end-day { width: 100%; height: 40px }
+  #end-day small { display: inline }
+}

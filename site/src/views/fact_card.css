@@ -73,3 +73,9 @@
 @keyframes pin-up {
   from { transform: rotateY(90deg) scale(1.5); opacity: 0 }
 }
+
+@media (max-width: 560px) {
+  .tag { inset: 11% 11% 14%; font-size: 1.15em }
+  .clients { right: -.45em }
+  .fact { inset-inline: 2% }
+}

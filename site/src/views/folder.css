@@ -1,3 +1,8 @@
-.folder { width: min(44rem, 100vw - 16px); max-width: none; border: 0; border-top: 10px solid var(--manila); background: var(--paper); color: var(--ink) }
-header { display: flex; align-items: center; justify-content: space-between }
+.folder { --background: var(--paper); --card: var(--paper); --popover: var(--paper); width: min(44rem, 100vw - 16px); max-width: none; border: 0; border-top: 10px solid var(--manila); background: var(--paper); color: var(--ink) }
+header { display: flex; flex-wrap: nowrap; align-items: center; justify-content: space-between }
 h2 { margin: 0; font: 700 1.4rem var(--typewriter) }
+
+@media (max-width: 560px) {
+  .folder { padding: 14px }
+  h2 { font-size: 1.15rem }
+}

@@ -19,3 +19,15 @@ dd { margin: 0; font-size: 1.9rem; font-weight: 700; line-height: 1 }
 @keyframes jingle {
   30% { scale: 1.3; rotate: -5deg }
 }
+
+@media (max-width: 1300px) {
+  ol { display: none }
+}
+
+@media (max-width: 700px) {
+  h1 { font-size: 1.45rem }
+  hgroup p { display: none }
+  dl { flex-basis: 100%; justify-content: space-between; gap: 8px }
+  dl div { display: flex; align-items: baseline; gap: 6px }
+  dd { font-size: 1.3rem }
+}

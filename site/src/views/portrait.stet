@@ -20,7 +20,7 @@ pub view Portrait(villager: Villager) {
     <path d="M6 62q2-15 24-15t24 15z" fill={@paint.coat}/>
     <path d="M17 28a4 4 0 0 0 0 9h26a4 4 0 0 0 0-9z" fill={@paint.skin}/>
     <ellipse cx="30" cy="32" rx="14" ry="17" fill={@paint.skin}/>
-    <path class="eyes" d="M24 30h.1M36 30h.1" stroke-width="3"/>
+    <path d="M24 30h.1M36 30h.1" stroke-width="3"/>
     <path d="M30 31q4 6-1 6"/>
     match villager {
       :major => <Major/>

@@ -8,3 +8,7 @@ circle { fill: var(--string) }
 .theirs { stroke: var(--ink); stroke-width: 1.5; stroke-dasharray: 5 4 }
 figcaption { font-style: italic; text-align: center }
 b { color: var(--string) }
+
+@media (max-width: 560px) {
+  text { font-size: 17px }
+}

@@ -6,3 +6,7 @@ h3 { margin: 0; font: 700 1.1rem var(--typewriter) }
 .out { color: var(--string) }
 .in { color: var(--good) }
 .balance { margin: 8px 12px 0; font-weight: 700; text-align: right }
+
+@media (max-width: 560px) {
+  .pages :global(td), .pages :global(th) { padding-inline: 6px; font-size: .9rem; white-space: normal }
+}

@@ -85,13 +85,18 @@ view Ledger() {
   })
 
   live columns = [
-    data_table.column("day", "Day"),
+    data_table.column("day", "Day", width: 72),
     data_table.column("item", "Item"),
-    data_table.column("amount", "Amount", numeric: true),
+    data_table.column("amount", "Amount", width: 96, numeric: true),
   ]
   live table = data_table.table(@lines, line => "{line.number}", @columns, is_paged: false)
 
-  <data_table.Table table={@table} label="Ledger" cards={false} style.max-height="50vh">
+  <data_table.Table
+    table={@table}
+    label="Ledger"
+    cards={false}
+    style.max-height="calc(60vh - 3.5rem)"
+  >
     view cell(line, field) {
       if field != "amount" {
         "{@table.cell_text(line, field)}"
