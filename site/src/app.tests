@@ -130,3 +130,24 @@ test "the page fits a phone, a tablet and a small laptop" {
     expect not tab.overflows_horizontally(css("html"))
   }
 }
+
+test "the game goes on when the browser can't save it" {
+  tab = open_tab("/")
+  tab.set_storage_full(true)
+  buy(tab, ["ned-shed"])
+  end_days(tab, 1)
+  expect text(tab, "#purse") == "£35" and text(tab, "#today") == "Day 2 of 14"
+}
+
+test "a day can be played from the keyboard" {
+  tab = open_tab("/")
+  tab.press_in("Old Ned's shed", "enter")
+  tab.press_in("Pay £5", "enter")
+  tab.press("tab")
+  expect tab.is_focused(css("#end-day")) and text(tab, "#purse") == "£35"
+}
+
+test "clicking at random never breaks the page" {
+  set_time_limit(120s)
+  open_tab("/").run_random_steps(80)
+}

@@ -59,6 +59,8 @@ pub type Agency {
       + total_fees(@closures)
       - total_paid(@pins)
       - @purchases.sum(purchase => Int(purchase.fitting.cost))
+  // However it was come by, no fact has cost more than its list price, and nobody is in debt.
+  claim every question, pin in @pins { 0 < pin.paid <= @season.price(question) }
   claim @purse >= 0
 
 spec fn total_paid(pins: Map<Question, Pin>) -> Int { pins.values().sum(pin => pin.paid) }
@@ -203,6 +205,8 @@ pub fn Agency.end_day(edit self) {
   claim succeeds == (old @day <= last_day)
   claim identical(@pins, old @pins)
   claim every story, closure in old @closures { @closures.get(story) == closure }
+
+  claim every story, closure in @closures { (old @closures).has(story) or closure.day == old @day }
 
   // Nobody who has the proof in time loses a fee by forgetting to ask for it.
   claim if succeeds {
