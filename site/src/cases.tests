@@ -60,3 +60,17 @@ test "each morning says what was paid, what went cold and who has called" {
   expect text(tab, ".notepad p")
     == "Yesterday's fees came to £13. “The Missing Marrows” went cold. 1 new client has called."
 }
+
+test "only today's cases are marked as new" {
+  tab = open_tab("/")
+  end_days(tab, 1)
+  expect text(tab, "article:has(.new) h2") == "The Silent Morris Men | The Lost Last Pages"
+}
+
+test "a proof's faces match the suspects' photographs" {
+  tab = open_tab("/")
+  for (position, villager) in [(1, "major"), (2, "baker")] {
+    face = css("#case-tuba li:first-child .clue:nth-child({position}) > svg:first-child > rect")
+    expect tab.attribute(face, "fill") == tab.attribute(css("#suspect-{villager} rect"), "fill")
+  }
+}

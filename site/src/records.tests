@@ -17,6 +17,7 @@ test "the records have each solved case, each fact and each payment" {
   end_days(tab, 2)
   buy(tab, ["major-grudge"])
   expect text(tab, ".fact") == "Back end of the horse | Banned yodeller | Canal pirate"
+  expect text(tab, ".notes li").starts_with("Major Bunting") and tab.count(css(".notes li")) == 1
 
   tab.click("Records")
   expect text(tab, ".receipt") == "Mrs Pectin paid £17 on day 1."
@@ -30,6 +31,7 @@ test "the records have each solved case, each fact and each payment" {
     == "Major Bunting broods on one thing: twelve pantomimes as the back of the horse."
 
   tab.click("Ledger")
+  expect text(tab, "tr:has(.in, .out) > :first-child") == "1 | 1 | 1 | 1 | 2 | 3"
   expect text(tab, "td .in, td .out") == "+£40 | −£6 | −£6 | +£17 | +£3 | −£8"
   expect text(tab, ".balance") == "In the purse: £40"
 }

@@ -42,6 +42,7 @@ test "facts that are bought in the first four days go on closing cases all seaso
   expect text(tab, "#best-buy")
     == "Your best buy was Major Bunting's grudge, which cost £8 and helped to close 5 cases."
   expect (tab.attribute(css(".theirs"), "points") else "").ends_with(" 548,17")
+  expect tab.is_visible("Whoever was behind it all is still at large, and judging the jam.")
   tab.click("Try this season again")
   expect tab.count(css(".fact")) == 0 and tab.is_visible("Season 1")
 }
@@ -64,4 +65,14 @@ test "choosing a season warns first, and changes nothing until it's confirmed" {
   expect text(tab, "#purse") == "£40" and text(tab, "#rival") == "£40"
   tab.click("Season 9999")
   expect tab.value("Season number") == "1"
+}
+
+test "the Gazette names a mastermind who is caught on the very last day" {
+  set_time_limit(120s)
+  tab = open_tab("/")
+  buy(tab, ["major-alibi", "major-grudge"])
+  end_days(tab, 13)
+  buy(tab, ["vicar-shopping", "baker-shopping"])
+  end_days(tab, 1)
+  expect text(tab, "dialog .ending").starts_with("Reverend Pew planned the whole crime wave")
 }
