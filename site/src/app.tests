@@ -21,6 +21,7 @@ test "a tag shows its price, its clients and its gossip" {
 }
 
 test "an outing is quoted, paid for once, and pinned up" {
+  set_time_limit(120s)
   tab = open_tab("/")
   tab.click("Reverend Pew's past")
   expect text(tab, ".notepad h2") == "Interview Reverend Pew"

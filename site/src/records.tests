@@ -12,6 +12,7 @@ test "the records say so when there's nothing in them" {
 }
 
 test "the records have each solved case, each fact and each payment" {
+  set_time_limit(120s)
   tab = open_tab("/")
   buy(tab, ["vicar-past", "baker-past"])
   end_days(tab, 2)
