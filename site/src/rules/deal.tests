@@ -1,3 +1,5 @@
+import crc { crc32 }
+
 test "a number always deals the same season, and the next deals another" {
   expect deal(7) == deal(7)
   expect deal(7).cases != deal(8).cases
@@ -31,3 +33,40 @@ test "cases overlap, so that some fact would serve half of them" (number: Season
   season = deal(number)
   expect all_questions.any(question => season.demand_after(0, question) >= 10)
 }
+
+// Saved games, and friends who compare purses, rely on a number always dealing the same season. The
+// values below are those of the first release. If one changes, so have games that are under way.
+
+fn describe_case(case: Case) -> Text {
+  proofs = case.proofs.map(
+    proof => proof.map(question => "{question.villager.name}-{question.topic.name}").join(" ")
+  )
+  terms = "£{case.fee}, days {case.arrives} to {case.deadline}"
+  "{case.story.name} by {case.culprit.name}, {terms}: {proofs.join(" or ")}"
+}
+
+fn describe(season: Season) -> Text {
+  facts =
+    all_questions.map(question => "£{season.price(question)} {season.truth.fact(question).answer}")
+  (facts + season.cases.map(describe_case)).join("\n")
+}
+
+test "season 1 has the prices and the cases that it always had" {
+  season = deal(1)
+  expect season.prices == [
+    5, 12, 8, 8, 10, 6, 6, 11, 8, 8, 5, 5, 8, 10, 7, 8, 9, 9, 12, 8, 6, 10, 12, 12, 12, 6, 10, 6, 9,
+    11,
+  ]
+  expect describe_case(season.cases[3])
+    == "bells by ned, £17, days 2 to 5: major-shopping ned-alibi or lady-shed ned-shopping or lady-shopping ned-shed postmistress-grudge"
+}
+
+test "all 9,999 seasons are dealt as they always were" {
+  set_time_limit(120s)
+  var checksum: u32 = 0
+  for number in 1..=9999 { checksum = crc32(checksum, describe(deal(number))) }
+
+  expect checksum == 3509998509
+}
+
+expect [1, 9998, 9999].map(number => season_after(number)) == [2, 9999, 1]
