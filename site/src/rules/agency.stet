@@ -46,6 +46,10 @@ pub type Agency {
     closure.case.proofs.has(closure.proof)
       and every question in closure.proof { @pins.has(question) }
   }
+  // No case is closed on an empty board.
+  claim every _, closure in @closures {
+    any question in closure.proof { @pins.has(question) }
+  }
   // A case is closed at most once, since it's filed under its story, and never late or early.
   claim every story, closure in @closures {
     closure.case.story == story
