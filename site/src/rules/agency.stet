@@ -66,6 +66,10 @@ pub type Agency {
   // However it was come by, no fact has cost more than its list price, and nobody is in debt.
   claim every question, pin in @pins { 0 < pin.paid <= @season.price(question) }
   claim @purse >= 0
+  // No fitting is sold twice.
+  claim every fitting: Fitting {
+    @purchases.count(purchase => purchase.fitting == fitting) <= 1
+  }
 
 spec fn total_paid(pins: Map<Question, Pin>) -> Int { pins.values().sum(pin => pin.paid) }
 
@@ -75,13 +79,25 @@ spec fn total_fees(closures: Map<Story, Closure>) -> Int {
 
 pub fn Agency.new(take season: Season) -> Agency { Agency { season } }
 
-pub fn Agency.is_over(self) -> Bool { @day > last_day }
+pub fn Agency.is_over(self) -> Bool {
+  claim result == (@day > 14)
+
+  @day > last_day
+}
 
 pub fn Agency.owns(self, fitting: Fitting) -> Bool {
+  claim result == any purchase in @purchases { purchase.fitting == fitting }
+
   @purchases.any(purchase => purchase.fitting == fitting)
 }
 
+pub spec fn may_install(agency: Agency, fitting: Fitting) -> Bool {
+  agency.day <= last_day and not agency.owns(fitting) and fitting.cost <= agency.purse
+}
+
 pub fn Agency.fitting_refusal(self, fitting: Fitting) -> Refusal? {
+  claim (result is none) == may_install(self, fitting)
+
   if @is_over() { return :season_over }
   if @owns(fitting) { return :already_owned }
   if fitting.cost > @purse { return :too_poor }
@@ -89,7 +105,12 @@ pub fn Agency.fitting_refusal(self, fitting: Fitting) -> Refusal? {
 }
 
 pub fn Agency.install(edit self, fitting: Fitting) {
+  claim succeeds == may_install(old self, fitting)
   claim if fails { identical(self, old self) } else { @purse == old @purse - fitting.cost }
+  claim if succeeds {
+    @owns(fitting) and @purchases == old @purchases + [Purchase { fitting, day: @day }]
+  }
+
   claim identical(self, Agency { ..old self, purse: @purse, purchases: @purchases })
 
   if @fitting_refusal(fitting) is some(reason) { fail reason }
@@ -102,6 +123,12 @@ pub fn Agency.questions_per_outing(self) -> Int {
 }
 
 pub fn Agency.price(self, lead: Lead, question: Question) -> Int {
+  claim @season.price(question) - result == match lead {
+    :interview(_) if @owns(:teapot) => 2
+    :archive(_) if @owns(:ticket) => 2
+    else => 0
+  }
+
   @season.price(question) - (if @owns(lead.discounted_by()) { discount } else { 0 })
 }
 
@@ -109,7 +136,28 @@ pub fn Agency.quote(self, lead: Lead, questions: [Question]) -> Int {
   questions.sum(question => @price(lead, question))
 }
 
+// An outing asks a few new questions from one column or one row, which the agency can pay for.
+pub spec fn may_follow(agency: Agency, lead: Lead, questions: [Question]) -> Bool {
+  are_in_line = match lead {
+    :interview(villager) => every asked in questions { asked.villager == villager }
+    :archive(topic) => every asked in questions { asked.topic == topic }
+  }
+
+  are_new = every index, asked in questions {
+    not agency.pins.has(asked) and not questions[..index].has(asked)
+  }
+
+  agency.day <= last_day
+    and not agency.has_been_out
+    and 1 <= questions.size <= (if agency.owns(:bicycle) { 3 } else { 2 })
+    and are_in_line
+    and are_new
+    and questions.sum(asked => agency.price(lead, asked)) <= agency.purse
+}
+
 pub fn Agency.outing_refusal(self, lead: Lead, questions: [Question]) -> Refusal? {
+  claim (result is none) == may_follow(self, lead, questions)
+
   if @is_over() { return :season_over }
   if @has_been_out { return :already_been_out }
   if questions.is_empty() { return :nothing_asked }
@@ -130,11 +178,21 @@ fn has_repeat(questions: [Question]) -> Bool {
 
 // Makes the day's outing, and pins up the answers.
 pub fn Agency.follow(edit self, lead: Lead, questions: [Question]) {
-  claim succeeds == (old @outing_refusal(lead, questions) is none)
+  claim succeeds == may_follow(old self, lead, questions)
   claim if fails { identical(self, old self) }
-  claim if succeeds { @purse == old @purse - old @quote(lead, questions) }
+  claim if succeeds {
+    @has_been_out and @purse == old @purse - old @quote(lead, questions)
+  }
+
   claim if succeeds {
     every asked in questions { @pins.has(asked) and not (old @pins).has(asked) }
+  }
+
+  // Only what was asked is pinned up, each with today's date and its own price.
+  claim every question, pin in @pins {
+    if not (old @pins).has(question) {
+      questions.has(question) and pin.day == @day and pin.paid == @price(lead, question)
+    }
   }
 
   claim every question, pin in old @pins { @pins.get(question) == pin }

@@ -51,6 +51,7 @@ test "nothing happens after the fourteenth day" {
   for _ in 1..=14 { agency.end_day() }
   expect agency.end_day() fails Refusal.season_over
   expect agency.follow(:interview(:ned), [neds_alibi]) fails Refusal.season_over
+  expect agency.install(:bicycle) fails Refusal.season_over
   expect agency.purse == 82
 }
 
@@ -108,4 +109,20 @@ test "a bicycle allows a third question, and is only sold once" {
   agency.follow(:archive(:past), [neds_past, majors_past, bakers_past])
   expect agency.install(:teapot) fails Refusal.too_poor
   expect agency.purse == 40 - 5 - 27
+}
+
+test "the last pound can go on a fitting or on a fact" {
+  var agency = sample_agency()
+  agency.install(:teapot)
+  agency.install(:ticket)
+  agency.install(:telephone)
+  for is_outing in each([true, false], [false, true]) {
+    if is_outing {
+      agency.follow(:archive(:past), [neds_past, majors_past])
+    } else {
+      agency.install(:bicycle)
+    }
+  }
+
+  expect agency.purse == 0 and agency.owns(:bicycle) and agency.pins.size == 2
 }
