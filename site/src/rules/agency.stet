@@ -70,6 +70,38 @@ pub type Agency {
   claim every fitting: Fitting {
     @purchases.count(purchase => purchase.fitting == fitting) <= 1
   }
+  // There's one outing a day, so facts that share a date came from the same lead.
+  claim every _, a in @pins {
+    every _, b in @pins { a.day != b.day or a.lead == b.lead }
+  }
+  claim @has_been_out == went_out_on(@pins, @day)
+  // An odd job was paid once for each past day that had no outing, and for no other day.
+  claim every day: Int {
+    @odd_job_days.count(it => it == day)
+      == if 1 <= day < @day and not went_out_on(@pins, day) { 1 } else { 0 }
+  }
+  // Nothing is dated in the future, or outside the season.
+  claim 1 <= @day <= last_day + 1
+  claim every _, pin in @pins { 1 <= pin.day <= min(@day, last_day) }
+  claim every _, closure in @closures { closure.day <= @day }
+  claim every purchase in @purchases { 1 <= purchase.day <= min(@day, last_day) }
+  // No move, even one that's added later, takes down a fact, reopens a case or turns back the
+  // calendar. That's what stops a second charge or a second fee.
+  claim every method { carries_on(old self, self) }
+  claim every method {
+    if old @day > last_day { identical(self, old self) }
+  }
+
+pub spec fn carries_on(before: Agency, after: Agency) -> Bool {
+  identical(after.season, before.season)
+    and after.day >= before.day
+    and (every question, pin in before.pins { after.pins.get(question) == pin })
+    and (every story, closure in before.closures { after.closures.get(story) == closure })
+}
+
+spec fn went_out_on(pins: Map<Question, Pin>, day: Int) -> Bool {
+  any _, pin in pins { pin.day == day }
+}
 
 spec fn total_paid(pins: Map<Question, Pin>) -> Int { pins.values().sum(pin => pin.paid) }
 
@@ -77,7 +109,12 @@ spec fn total_fees(closures: Map<Story, Closure>) -> Int {
   closures.values().sum(closure => closure.case.fee)
 }
 
-pub fn Agency.new(take season: Season) -> Agency { Agency { season } }
+pub fn Agency.new(take season: Season) -> Agency {
+  claim identical(result.season, season) and result.day == 1 and result.purse == 40
+  claim result.pins.is_empty() and result.closures.is_empty() and result.purchases.is_empty()
+
+  Agency { season }
+}
 
 pub fn Agency.is_over(self) -> Bool {
   claim result == (@day > 14)
@@ -208,6 +245,8 @@ pub fn Agency.follow(edit self, lead: Lead, questions: [Question]) {
     invariant identical(@season, old @season)
     invariant @purse == old @purse - (old self).quote(lead, questions[..index])
     invariant @purse + total_paid(@pins) == old (@purse + total_paid(@pins))
+    invariant @has_been_out == (index > 0)
+    invariant every _, pin in @pins { pin.day != @day or pin.lead == lead }
     invariant every asked: Question {
       @pins.has(asked) == ((old @pins).has(asked) or questions[..index].has(asked))
     }
@@ -215,9 +254,8 @@ pub fn Agency.follow(edit self, lead: Lead, questions: [Question]) {
     paid = @price(lead, question)
     @pins[question] = Pin { fact: @season.truth.fact(question), lead, day: @day, paid }
     @purse -= paid
+    @has_been_out = true
   }
-
-  @has_been_out = true
 }
 
 pub fn Agency.is_open(self, case: Case) -> Bool {
@@ -235,18 +273,23 @@ pub fn Agency.finished_proof(self, case: Case) -> Proof? {
   case.proofs.first_where(proof => proof.all(question => @pins.has(question)))
 }
 
+pub spec fn may_close(agency: Agency, case: Case) -> Bool {
+  is_proved = any proof in case.proofs {
+    every question in proof { agency.pins.has(question) }
+  }
+
+  is_proved and case.arrives <= agency.day <= case.deadline and not agency.closures.has(case.story)
+}
+
 pub fn Agency.can_close(self, case: Case) -> Bool {
+  claim result == may_close(self, case)
+
   @is_open(case) and @finished_proof(case) is not none
 }
 
 // Closes a case and collects its fee.
 pub fn Agency.close(edit self, case: Case) {
-  spec is_proved = any proof in case.proofs {
-    every question in proof { (old @pins).has(question) }
-  }
-
-  spec is_due = case.arrives <= old @day <= case.deadline and not (old @closures).has(case.story)
-  claim succeeds == (old @season.cases.has(case) and is_proved and is_due)
+  claim succeeds == (old @season.cases.has(case) and may_close(old self, case))
   claim if fails { identical(self, old self) }
   claim if succeeds {
     @purse == old @purse + case.fee and @closures.get(case.story)?.day == @day
@@ -265,10 +308,16 @@ pub fn Agency.close(edit self, case: Case) {
 pub fn Agency.end_day(edit self) {
   claim if succeeds { @day == old @day + 1 } else { identical(self, old self) }
   claim succeeds == (old @day <= last_day)
-  claim identical(@pins, old @pins)
+  claim identical(@pins, old @pins) and identical(@purchases, old @purchases)
   claim every story, closure in old @closures { @closures.get(story) == closure }
 
   claim every story, closure in @closures { (old @closures).has(story) or closure.day == old @day }
+
+  // The night pays its cases' fees, and £3 if there was no outing. Tomorrow has an outing again.
+  claim if succeeds {
+    fees = total_fees(@closures) - total_fees(old @closures)
+    @purse == old @purse + fees + (if old @has_been_out { 0 } else { 3 }) and not @has_been_out
+  }
 
   // Nobody who has the proof in time loses a fee by forgetting to ask for it.
   claim if succeeds {
