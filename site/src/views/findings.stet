@@ -1,5 +1,6 @@
 // The words and the picture for each fact.
 import icons { Drawing }
+import ../rules/agency { Agency }
 import ../rules/facts { Fact, Topic }
 
 // There are six rows for each topic, in the order of the topics. A sentence follows a villager's
@@ -38,6 +39,13 @@ pub table Finding | icon: Drawing        | caption: Str              | sentence:
 }
 
 pub fn finding(fact: Fact) -> Finding { Finding.all[Int(fact.question.topic) * 6 + fact.answer] }
+
+// This carries "no fact contradicts another" from the answers' numbers to the rows above.
+pub proof fn no_finding_is_up_twice(agency: Agency) {
+  claim every first, a in agency.pins {
+    every second, b in agency.pins { first == second or finding(a.fact) != finding(b.fact) }
+  }
+}
 
 pub fn sentence(fact: Fact) -> Text { "{fact.question.villager.title} {finding(fact).sentence}" }
 
