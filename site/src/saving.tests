@@ -1,0 +1,92 @@
+import test_tabs { BrowserTab, css, open_blank_tab, open_tab }
+import ./steps { buy, end_days, text }
+
+with test_tabs
+
+// A save with every kind of move, as the first release wrote it. People's browsers hold such text.
+fn first_release_save() -> Text {
+  moves = [
+    `{"follow":[{"archive":"past"},[{"villager":"vicar","topic":"past"},{"villager":"baker","topic":"past"}]]}`,
+    `{"close":"trophies"}`,
+    `"end_day"`,
+    `{"install":"teapot"}`,
+    `{"follow":[{"interview":"major"},[{"villager":"major","topic":"shopping"}]]}`,
+  ]
+  `{"season":1,"moves":[` + moves.join(",") + `]}`
+}
+
+fn open_save(save: Str) -> BrowserTab {
+  tab = open_blank_tab()
+  tab.store(:local, "game", save)
+  tab.visit("/")
+  tab
+}
+
+test "a game from the first release carries on where it was left" {
+  tab = open_save(first_release_save())
+  expect text(tab, "#today, #purse, #solved") == "Day 2 of 14 | £{40 - 12 + 17 - 9 - 10} | 1"
+  expect tab.count(css(".fact")) == 3 and tab.is_disabled("Old Ned's shed")
+  tab.click("Name the culprit, collect £16")
+  expect text(tab, "#purse") == "£42"
+}
+
+test "a game is saved as the first release saved it" {
+  tab = open_tab("/")
+  buy(tab, ["vicar-past", "baker-past"])
+  tab.click("Name the culprit, collect £17")
+  end_days(tab, 1)
+  tab.click("Fittings")
+  tab.click("Good teapot: buy for £9")
+  tab.click("Close")
+  buy(tab, ["major-shopping"])
+  expect tab.stored(:local, "game") == first_release_save()
+}
+
+test "a save that's been edited can't collect a fee twice, or without its proof" {
+  close = `{"close":"trophies"}`
+  tab = open_save(first_release_save().replace(close, "{close},{close}," + `{"close":"marrows"}`))
+  expect text(tab, "#today, #purse, #solved") == "Day 2 of 14 | £26 | 1"
+}
+
+test "a stale tab's move is dropped, and the tab catches up" {
+  (latest, figures) = each(
+    (`{"season":1,"moves":["end_day","end_day"]}`, "Day 3 of 14 | £46"),
+    (`{"season":1,"moves":[{"install":"bicycle"}]}`, "Day 1 of 14 | £35"),
+    (`{"season":1,"moves":[]}`, "Day 1 of 14 | £40"),
+    (`{"season":2,"moves":["end_day"]}`, "Day 2 of 14 | £43"),
+  )
+  tab = open_tab("/")
+  end_days(tab, 1)
+  tab.click("Old Ned's shed")
+  tab.store(:local, "game", latest, is_heard: false)
+  tab.click(css(each("#pay", "#end-day")))
+  expect tab.stored(:local, "game") == latest
+  expect text(tab, "#today, #purse") == figures and tab.count(css("#pay")) == 0
+
+  buy(tab, ["ned-shed"])
+  expect tab.count(css(".fact")) == 1
+}
+
+test "two tabs can take turns at one game" {
+  (first, second) = (open_tab("/"), open_tab("/"))
+  buy(first, ["vicar-past", "baker-past"])
+  expect first.count(css(".collect")) == 1
+  second.click("Name the culprit, collect £17")
+  expect first.count(css(".collect")) == 0
+  end_days(first, 1)
+  for tab in [first, second] {
+    expect text(tab, "#today, #purse, #solved") == "Day 2 of 14 | £45 | 1"
+  }
+}
+
+test "moves that are made while storage is full are kept, and saved once there's room" {
+  tab = open_tab("/")
+  end_days(tab, 1)
+  tab.set_storage_full(true)
+  buy(tab, ["ned-shed"])
+  end_days(tab, 1)
+  tab.set_storage_full(false)
+  end_days(tab, 1)
+  tab.reload()
+  expect text(tab, "#today, #purse") == "Day 4 of 14 | £41"
+}
