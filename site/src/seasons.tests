@@ -76,3 +76,28 @@ test "the Gazette names a mastermind who is caught on the very last day" {
   end_days(tab, 1)
   expect text(tab, "dialog .ending").starts_with("Reverend Pew planned the whole crime wave")
 }
+
+test "the masthead has the rival's purse of this morning, all day and every day" {
+  set_time_limit(120s)
+  tab = open_tab("/")
+  buy(tab, ["ned-shed"])
+  for purse in [40, 45, 43, 57, 60, 89, 110, 120, 146, 175, 198, 211, 216, 283] {
+    expect text(tab, "#rival") == "£{purse}"
+    end_days(tab, 1)
+  }
+
+  expect text(tab, "#rival") == "£286"
+}
+
+test "no fitting is on sale once the season is over" {
+  set_time_limit(120s)
+  tab = open_tab("/")
+  end_days(tab, 13)
+  tab.click("Fittings")
+  expect tab.is_enabled("Bicycle: buy for £5")
+  tab.click("Close")
+  end_days(tab, 1)
+  tab.click("Close")
+  tab.click("Fittings")
+  expect tab.is_disabled("Bicycle: buy for £5")
+}

@@ -1,4 +1,4 @@
-import ./accounts { was_free }
+import ./accounts { purse_by_day, was_free }
 import ./deal { deal }
 
 test "buying widely useful facts beats odd jobs, and solves later cases for nothing" {
@@ -8,4 +8,19 @@ test "buying widely useful facts beats odd jobs, and solves later cases for noth
 
   free = agencies.sum(agency => agency.closures.count((_, closure) => was_free(agency, closure)))
   expect free >= 3 * agencies.size
+}
+
+// Friends who compare a season are up against the same rival.
+test "the rival finishes with what it always did" {
+  expect List.filled_by(6, index => play(deal(index + 1)).purse) == [286, 275, 306, 326, 259, 288]
+}
+
+test "the books give the purse that the rival really had each morning" {
+  var agency = Agency(deal(each(1, 94, 9999)))
+  var mornings: List<Int> = [40]
+  for _ in 1..=14 {
+    play_day(edit agency)
+    mornings.push(agency.purse)
+    expect purse_by_day(agency) == mornings
+  }
 }

@@ -19,3 +19,4 @@ pub fn rank(purse: Int, rival_purse: Int) -> Rank {
 
 expect [220, 219, 201, 200].map(purse => rank(purse, 200)) == [:legend, :winner, :winner, :level]
 expect [199, 170, 169, 99].map(purse => rank(purse, 200)) == [:close, :close, :plodder, :nuisance]
+expect rank(100, 200) == :plodder
