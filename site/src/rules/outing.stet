@@ -9,11 +9,42 @@ pub data Outing { lead: Lead, questions: List<Question>, cost: Int, solves: List
 
 // The cheapest way to ask these questions, or none if no single lead covers them.
 pub fn plan_outing(agency: Agency, questions: [Question]) -> Outing? {
+  claim (result is none)
+    == (questions.is_empty() or not any lead: Lead { covers_all(lead, questions) })
+
+  // The button's figure is what `follow` charges, and no other lead would charge less.
+  claim if result is some(outing) {
+    outing.questions == questions
+      and covers_all(outing.lead, questions)
+      and outing.cost == agency.quote(outing.lead, questions)
+  }
+
+  claim if result is some(outing) {
+    every lead: Lead {
+      if covers_all(lead, questions) {
+        outing.cost <= questions.sum(asked => agency.price(lead, asked))
+      }
+    }
+  }
+
+  // Nobody is promised a case that the outing wouldn't prove.
+  claim if result is some(outing) {
+    every case in outing.solves {
+      agency.is_open(case) and any proof in case.proofs {
+        every needed in proof { agency.pins.has(needed) or questions.has(needed) }
+      }
+    }
+  }
+
   lead = try cheapest_lead(agency, questions)
   solves = unsolved_cases(agency).filter(
     case => case.proofs.any(proof => agency.missing(proof).all(question => questions.has(question)))
   )
   Outing { lead, questions, cost: agency.quote(lead, questions), solves }
+}
+
+spec fn covers_all(lead: Lead, questions: [Question]) -> Bool {
+  every question in questions { lead.covers(question) }
 }
 
 fn cheapest_lead(agency: Agency, questions: [Question]) -> Lead? {

@@ -1,3 +1,4 @@
+import ./fittings { Fitting }
 import ./samples { marrows, neds_alibi, neds_past, neds_shed, sample_agency, trophies, vicars_shed }
 
 test "a column is an interview, a row is an archive, and a diagonal is neither" {
@@ -41,4 +42,21 @@ test "any clicks leave an outing that the agency accepts, at its quoted cost" (
   outing = plan_outing(agency, picks) else panic("the picks have no lead")
   agency.follow(outing.lead, outing.questions)
   expect agency.purse == 40 - outing.cost
+}
+
+test "the picked tags add up to the bill, whatever the fittings" (
+  fittings: List<Fitting>,
+  clicks: List<Question>,
+) {
+  var agency = sample_agency(), picks = List<Question>()
+  for fitting in Set.of(fittings) { agency.install(fitting) }
+
+  for click in clicks {
+    shown = tag_price(agency, picks, click)
+    picks = toggle(agency, picks, click)
+    if picks.has(click) { expect tag_price(agency, picks, click) == shown }
+    bill = plan_outing(agency, picks)?.cost else 0
+    expect picks.sum(pick => tag_price(agency, picks, pick)) == bill
+    expect picks.size <= if fittings.has(:bicycle) { 3 } else { 2 }
+  }
 }
