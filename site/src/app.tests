@@ -152,3 +152,20 @@ test "clicking at random never breaks the page" {
   set_time_limit(120s)
   open_tab("/").run_random_steps(80)
 }
+
+test "the shop shows the purse and each fitting's price" {
+  tab = open_tab("/")
+  tab.click("Fittings")
+  expect text(tab, "dialog li button") == "Buy for £5 | Buy for £9 | Buy for £9 | Buy for £3"
+  tab.click("Party line: buy for £3")
+  expect tab.has_text(css("dialog"), "You have £37.")
+}
+
+test "the night's button offers an odd job only until an outing, and warns of the season's end" {
+  tab = open_tab("/")
+  end_days(tab, 12)
+  expect text(tab, "#end-day") == "End the day with an odd job, +£3"
+  end_days(tab, 1)
+  buy(tab, ["ned-shed"])
+  expect text(tab, "#end-day") == "End the season"
+}

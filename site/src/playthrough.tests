@@ -47,6 +47,7 @@ fn read_back_case(tab: BrowserTab, tally: Tally, case: Case) {
   file = "#case-{case.story.name}"
   to_go = case.proofs.map(proof => "£{tally.cost(proof)}".replace("£0", "Proved"))
   expect tab.texts(css("{file} .to-go")) == to_go
+  expect tab.texts(css("{file} .finished .to-go")) == to_go.filter(words => words == "Proved")
 
   terms = text(tab, "{file} .collect, {file} .fee, {file} .deadline")
   if tally.is_proved(case) {
@@ -65,6 +66,12 @@ fn read_back(tab: BrowserTab, tally: Tally) {
   for_sale = all_questions.filter(question => not tally.known.has(question))
   expect tab.texts(css(".tag .price"))
     == for_sale.map(question => "£{tally.season.price(question)}")
+
+  waiting = tally.open_cases().filter(case => not tally.is_proved(case))
+  clients =
+    for_sale.map(question => waiting.count(case => case.proofs.any(proof => proof.has(question))))
+  expect tab.texts(css(".tag .clients"))
+    == clients.filter(count => count > 0).map(count => "{count}")
 
   // No two facts read alike.
   expect Set.of(tab.texts(css(".fact"))).size == tally.known.size

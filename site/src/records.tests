@@ -36,3 +36,18 @@ test "the records have each solved case, each fact and each payment" {
   expect text(tab, "td .in, td .out") == "+£40 | −£6 | −£6 | +£17 | +£3 | −£8"
   expect text(tab, ".balance") == "In the purse: £40"
 }
+
+test "the casebook marks just the cases that were proved before they arrived" {
+  set_time_limit(120s)
+  tab = open_tab("/")
+  buy(tab, ["vicar-past", "baker-past"])
+  end_days(tab, 1)
+  buy(tab, ["major-shopping", "postmistress-shopping"])
+  end_days(tab, 2)
+  tab.click("Records")
+  expect tab.texts(css(".receipt")) == [
+    "Master Timothy paid £13 on day 3. The proof was already on the board.",
+    "The Silver Band paid £16 on day 2.",
+    "Mrs Pectin paid £17 on day 1.",
+  ]
+}

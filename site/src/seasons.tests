@@ -101,3 +101,12 @@ test "no fitting is on sale once the season is over" {
   tab.click("Fittings")
   expect tab.is_disabled("Bicycle: buy for £5")
 }
+
+test "the warning about starting a season comes after any move, and not before" {
+  set_time_limit(120s)
+  days = each(0, 1)
+  tab = open_tab("/")
+  end_days(tab, days)
+  tab.click("Season 1")
+  expect tab.is_visible("Starting a season clears your board.") == (days > 0)
+}
