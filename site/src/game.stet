@@ -29,9 +29,11 @@ pub live is_under_way = not @saved.value.moves.is_empty() and not @agency.is_ove
 pub live rival_agency = rival.play(@season)
 pub live rival_purses = purse_by_day(@rival_agency)
 
+// If another tab has moved on, the player hasn't seen the game that this would clear, so it stays.
 pub fn start(number: SeasonNumber) {
   @picks.clear()
-  @saved.set(SavedGame { season: number })
+  seen = @saved.value
+  @saved.change(latest => if latest == seen { latest = SavedGame { season: number } })
 }
 
 // Saves a move if the rules allow it, and no other tab has changed the game that it was meant for.

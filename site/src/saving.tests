@@ -90,3 +90,17 @@ test "moves that are made while storage is full are kept, and saved once there's
   tab.reload()
   expect text(tab, "#today, #purse") == "Day 4 of 14 | £41"
 }
+
+test "a stale tab doesn't clear a game that it never warned about" {
+  set_time_limit(120s)
+  tab = open_tab("/")
+  tab.click("Season 1")
+  tab.store(:local, "game", first_release_save(), is_heard: false)
+  tab.click("Start the season")
+  expect tab.stored(:local, "game") == first_release_save() and text(tab, "#purse") == "£26"
+
+  tab.click("Season 1")
+  expect tab.is_visible("Starting a season clears your board.")
+  tab.click("Start the season")
+  expect tab.is_visible("Season 2") and text(tab, "#purse") == "£40"
+}
