@@ -19,25 +19,54 @@ It's written in Stet, whose pages are experimental, and it has only been tried i
 
 ## The rules it keeps
 
-These are **proved**, for every season and any order of moves. The claims are in
-site/src/rules/agency.stet, except for the last, which is in accounts.stet. A claim says nothing
-about a call that panics.
+These are **proved**, for every season and any order of moves. The claims are in site/src/rules.
 
-- A case closes only when every fact in one of its listed proofs is on the board.
+The board and the purse (agency.stet):
+
+- A case closes only when every fact in one of its listed proofs is on the board, and never on an
+  empty board.
 - No fact is charged for twice, or for more than its list price. Once it's up, it stays up.
 - No fact contradicts another: no question gets two answers, and no answer goes to two villagers.
+  No two facts on the board get the same row of the table of words, either (views/findings.stet).
 - Each fee is paid once, in full, and only from the day that its case arrives until its deadline.
 - An open case that has its proof can always be closed. If you forget, it's closed that night.
-- The purse is never below zero, and the ledger's entries add up to it.
+- An outing is accepted just when it's the day's first, asks one or two new questions (or three, with
+  a bicycle) from one column or row, and can be paid for. It pins up those facts and no others.
+- A fitting is sold just when it isn't owned yet and can be paid for, and it's then owned. The teapot
+  takes £2 off each fact of an interview, and the ticket £2 off each from an archive.
+- An odd job pays £3, once for each day that ends with no outing, and for no other day.
+- Nothing is accepted after day 14, and the purse is never below zero.
+
+The rest:
+
+- A move is made just when those rules allow it, and one that's refused changes nothing. Replaying a
+  saved game makes its moves in order, once each, and skips the refused ones (moves.stet).
+- A planned outing uses the cheapest lead that covers the picks, is quoted at what it will cost, and
+  promises only open cases that it would prove. That it names all of them is only tested (outing.stet).
+- The ledger's amounts add up to the purse. Their dates and words are only tested (accounts.stet).
+
+**Where the proofs stop.** A claim says nothing about a call that panics, and the one about replaying
+assumes that no move does. None covers the dealing, the browser's storage, which move a button
+makes, or what a view draws.
+
+These are **checked at run time** as a season is dealt, and the proofs rely on them. A test deals all
+9,999 seasons, and none fails a check.
+
+- No proof is empty. A case has a proof, a fee, dates within the season, and a story of its own.
+- Prices are from £5 to £12, and each topic has an answer for every villager.
 
 These are **only tested**:
 
-- Dealing a season: its cases overlap, have three proofs each, and fit on the board.
-- Which outings are allowed, and what the fittings do.
-- The hints, the rival and the final verdict.
-- Saving, reloading and a second tab. A save is a list of moves, which is replayed through the rules,
-  so a change to how seasons are dealt would change a game that's under way.
-- What the page shows, including its figures, its chart and where each string ends.
+- A number always deals the same season. A save is a number and a list of moves, so a change to the
+  deal would change games that are under way. One checksum holds all 9,999 to their first release.
+- A season's cases overlap, have three proofs each, and fit on the board.
+- Each row of the table of words reads differently, and is about the right topic.
+- Picking tags, the hints, the party line, the rival and the final verdict.
+- Saving: the stored text, a damaged or edited save, full storage and a second tab. A tab that has
+  missed another's move can't play or start a season. It catches up instead. Browsers have no lock
+  on their storage, so if two tabs save within a few milliseconds, one move may be lost.
+- What the page shows, including its figures, its chart and where each string ends. Three whole
+  seasons are read back against a plain tally.
 
 That the comic sentences agree with each other has only been checked by reading them.
 
