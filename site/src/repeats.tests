@@ -1,8 +1,17 @@
 // A game that's been cleared can't be got back, so pressing something once too often mustn't do it.
-import test_tabs { css, open_tab }
+import test_tabs { BrowserTab, css, open_tab, wait }
 import ./steps { buy, text }
 
 with test_tabs
+
+fn open_after_odd_jobs(days: Int) -> BrowserTab {
+  tab = open_tab("/")
+  moves = List.filled(days, `"end_day"`).join(",")
+  tab.store(:local, "game", `{"season":1,"moves":[` + moves + `]}`)
+  tab
+}
+
+fn saved_game(tab: BrowserTab) -> Text { tab.stored(:local, "game") else panic("nothing is saved") }
 
 test "pressing Enter twice on the season's button keeps the game" {
   tab = open_tab("/")
@@ -10,4 +19,22 @@ test "pressing Enter twice on the season's button keeps the game" {
   tab.press_in("Season 1", "enter")
   tab.press("enter")
   expect text(tab, "#purse") == "£35" and tab.count(css(".fact")) == 1
+}
+
+test "no key that's pressed again and again on a button loses a saved move" {
+  set_time_limit(120s)
+  days = each(1, 13, 14)
+  tab = open_after_odd_jobs(days)
+  if days == 14 { tab.click("Close") }
+  moves_so_far = saved_game(tab).strip_suffix("]}") else panic("a save ends with its moves")
+
+  // The masthead's buttons and the desk's are those that can open a dialog, and move the focus.
+  position = each(0..=tab.count(css("nav button")))
+  tab.focus(if position == 0 { css(".desk > button") } else { css("nav > :nth-child({position})") })
+  key = each("enter", "space")
+  for _ in 0..4 {
+    tab.press(key)
+    wait(1s)
+    expect saved_game(tab).starts_with(moves_so_far)
+  }
 }
