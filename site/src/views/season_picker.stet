@@ -15,7 +15,8 @@ pub view SeasonPicker(on.start) {
       "This is season {game.season_number}. A number always deals the same cases and secrets, "
       "so you can give one to a friend and compare purses."
     </p>
-    <label>"Season number" <input inputmode="numeric" autofocus value={edit @number}/></label>
+    // With the focus here, a second press of the Enter that opened this would clear the game.
+    <label>"Season number" <input inputmode="numeric" value={edit @number}/></label>
     if game.is_under_way {
       <p class="alert warning">"Starting a season clears your board."</p>
     }
