@@ -38,3 +38,17 @@ test "no key that's pressed again and again on a button loses a saved move" {
     expect saved_game(tab).starts_with(moves_so_far)
   }
 }
+
+test "one tap too many on a phone doesn't clear a season that has just ended" {
+  set_time_limit(120s)
+  tab = open_after_odd_jobs(13)
+  tab.resize(360, 620)
+  tab.point_at(css("#end-day"), 120.0, 6.0)
+  for _ in 0..2 {
+    tab.pointer_down()
+    tab.pointer_up()
+    wait(900ms)
+  }
+
+  expect text(tab, "#today, #purse") == "The day of the fête | £82"
+}
