@@ -1,5 +1,5 @@
 // A game that's been cleared can't be got back, so pressing something once too often mustn't do it.
-import test_tabs { BrowserTab, css, open_tab, wait }
+import test_tabs { BoundingBox, BrowserTab, css, open_tab, wait }
 import ./steps { buy, text }
 
 with test_tabs
@@ -51,4 +51,37 @@ test "one tap too many on a phone doesn't clear a season that has just ended" {
   }
 
   expect text(tab, "#today, #purse") == "The day of the fête | £82"
+}
+
+fn boxes_at_each_height(tab: BrowserTab, width: Int, target: Str) -> List<List<BoundingBox>> {
+  var boxes = List<List<BoundingBox>>()
+  for height in 320..=800 by 20 {
+    tab.resize(width, height)
+    boxes.push(tab.bounding_boxes(target))
+  }
+
+  boxes
+}
+
+test "a button that clears the game never appears where the player was just pressing" {
+  set_time_limit(120s)
+  width = each(320, 390, 740)
+  opener = each(css("#end-day"), "Season 1")
+  tab = open_after_odd_jobs(13)
+
+  // Three facts' notes make the desk as tall as it gets.
+  tab.click("Fittings")
+  tab.click("Bicycle: buy for £5")
+  tab.click("Close")
+  buy(tab, ["major-shed", "vicar-shed", "lady-shed"])
+  pressed = boxes_at_each_height(tab, width, opener)
+  tab.click(opener)
+  wait(2s)
+
+  // A button that's scrolled out of its dialog can't be hit.
+  dialogs = boxes_at_each_height(tab, width, css("dialog"))
+  for size, buttons in boxes_at_each_height(tab, width, css("dialog footer button")) {
+    finger = pressed[size][0]
+    expect not (finger.overlaps(dialogs[size][0]) and buttons.any(it => it.overlaps(finger)))
+  }
 }
