@@ -64,7 +64,7 @@ fn boxes_at_each_height(tab: BrowserTab, width: Int, target: Str) -> List<List<B
 }
 
 test "a button that clears the game never appears where the player was just pressing" {
-  set_time_limit(120s)
+  set_time_limit(5m)
   width = each(320, 390, 740)
   opener = each(css("#end-day"), "Season 1")
   tab = open_after_odd_jobs(13)

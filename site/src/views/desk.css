@@ -33,7 +33,7 @@ p { margin: 0; line-height: 1.2 }
 .notes li { margin: 0; animation: type-out .9s steps(40) }
 
 button { flex: none; height: 52px; padding: 0 22px; font-size: 1.15rem; font-weight: 700 }
-#end-day { width: 196px; padding: 0; border: 1px solid #ffffff55; background: #0003; color: var(--paper); line-height: 1.1 }
+#end-day { align-self: end; width: 196px; margin-bottom: 8px; padding: 0; border: 1px solid #ffffff55; background: #0003; color: var(--paper); line-height: 1.1 }
 #end-day:hover { background: #0006 }
 #end-day.due { background: var(--brass); color: var(--ink) }
 #end-day small { display: block; color: inherit; font-size: .82rem; font-weight: 400 }
@@ -49,6 +49,6 @@ button { flex: none; height: 52px; padding: 0 22px; font-size: 1.15rem; font-wei
   h2 { font-size: 1rem }
   .notes { font: .88rem/1.15 var(--font-sans) }
   button { height: 44px; padding: 0 12px; font-size: 1rem }
-  #end-day { width: 100%; height: 40px }
+  #end-day { width: 100%; height: 40px; margin: 0 }
   #end-day small { display: inline }
 }

@@ -1,4 +1,8 @@
 .folder { --background: var(--paper); --card: var(--paper); --popover: var(--paper); width: min(44rem, 100vw - 16px); max-width: none; border: 0; border-top: 10px solid var(--manila); background: var(--paper); color: var(--ink) }
+
+/* The Gazette opens by itself, so a folder stays clear of the desk's button, where a finger may still be tapping. */
+.folder { bottom: 72px; max-height: calc(100dvh - 80px) }
+
 header { display: flex; flex-wrap: nowrap; align-items: center; justify-content: space-between }
 h2 { margin: 0; font: 700 1.4rem var(--typewriter) }
 
