@@ -51,3 +51,27 @@ test "the casebook marks just the cases that were proved before they arrived" {
     "Mrs Pectin paid £17 on day 1.",
   ]
 }
+
+// The tortoise arrives on day 3 with its second proof up. The Major's shed then finishes its first.
+test "a case that was proved on arrival lists the facts that were up by then" {
+  tab = open_tab("/")
+  tab.click("Fittings")
+  tab.click("Bicycle: buy for £5")
+  tab.click("Close")
+  for outing in [
+    ["vicar-past", "baker-past", "postmistress-past"][..],
+    ["major-shopping", "postmistress-shopping"][..],
+    ["major-shed"][..],
+  ] {
+    buy(tab, outing)
+    end_days(tab, 1)
+  }
+
+  tab.click("Records")
+  expect text(tab, "dialog article:first-child .receipt")
+    == "Master Timothy paid £13 on day 3. The proof was already on the board."
+  facts = tab.texts(css("dialog article:first-child .known li"))
+  expect facts.size == 2
+  expect facts[0].starts_with("Major Bunting last bought")
+  expect facts[1].starts_with("Miss Pym last bought")
+}
