@@ -46,6 +46,12 @@ pub type Agency {
     closure.case.proofs.has(closure.proof)
       and every question in closure.proof { @pins.has(question) }
   }
+  // A case that was proved before it arrived is never credited to a fact that was bought later.
+  claim every _, closure in @closures {
+    if any proof in closure.case.proofs { was_up_before(@pins, proof, closure.case.arrives) } {
+      was_up_before(@pins, closure.proof, closure.case.arrives)
+    }
+  }
   // No case is closed on an empty board.
   claim every _, closure in @closures {
     any question in closure.proof { @pins.has(question) }
@@ -101,6 +107,10 @@ pub spec fn carries_on(before: Agency, after: Agency) -> Bool {
 
 spec fn went_out_on(pins: Map<Question, Pin>, day: Int) -> Bool {
   any _, pin in pins { pin.day == day }
+}
+
+spec fn was_up_before(pins: Map<Question, Pin>, proof: Proof, day: Int) -> Bool {
+  every question in proof { pins.get(question) is some(pin) and pin.day < day }
 }
 
 spec fn total_paid(pins: Map<Question, Pin>) -> Int { pins.values().sum(pin => pin.paid) }
