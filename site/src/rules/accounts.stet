@@ -58,11 +58,7 @@ pub fn purse_by_day(agency: Agency) -> List<Int> {
 
 // Whether a whole proof was on the board before the client had even called.
 pub fn was_free(agency: Agency, closure: Closure) -> Bool {
-  closure.case.proofs.any(
-    proof => proof.all(
-      question => agency.pins.get(question) is some(pin) and pin.day < closure.case.arrives
-    )
-  )
+  agency.proof_in_hand(closure.case) is not none
 }
 
 pub fn times_used(agency: Agency, question: Question) -> Int {

@@ -279,7 +279,15 @@ pub fn Agency.missing(self, proof: Proof) -> List<Question> {
   proof.filter(question => not @pins.has(question))
 }
 
+// A proof that was all on the board before the client had even called.
+pub fn Agency.proof_in_hand(self, case: Case) -> Proof? {
+  case.proofs.first_where(
+    proof => proof.all(question => @pins.get(question) is some(pin) and pin.day < case.arrives)
+  )
+}
+
 pub fn Agency.finished_proof(self, case: Case) -> Proof? {
+  if @proof_in_hand(case) is some(proof) { return proof }
   case.proofs.first_where(proof => proof.all(question => @pins.has(question)))
 }
 
