@@ -38,6 +38,8 @@ view CasePlace(place: Int) {
     class.old={@case is some(case) and ended_before_today(case)}
     on.pointerenter={spotlight.point_at_place(place)}
     on.pointerleave={spotlight.point_at_place(none)}
+    on.focusin={spotlight.focus_on_place(place)}
+    on.focusout={spotlight.focus_on_place(none)}
   >
     if @case is some(case) {
       <CaseFile key={case.story} case={case}/>

@@ -17,6 +17,9 @@ pub fn point_at_place(place: Int?) {
   @pointed_fact = none
 }
 
+// A click moves the focus too, so this leaves alone any fact that's under the pointer.
+pub fn focus_on_place(place: Int?) { @pointed_place = place }
+
 fn is_lit(strand: Strand) -> Bool {
   if @pointed_fact is some(question) {
     return strand.from == :fact(question) or strand.to == :fact(question)
