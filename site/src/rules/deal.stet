@@ -22,7 +22,7 @@ const popularity = [
 pub fn deal(number: SeasonNumber) -> Season {
   var rng = random.new(number)
   truth = Truth(edit rng)
-  prices = List<Price>.filled_by(all_questions.size, _ => rng.between(5, 12))
+  prices = List<Price>.filled_by(all_questions.size, _ => between(edit rng, 5, 12))
   hat = fill_hat(edit rng)
   var cases = List<Case>()
   for index, story in choose_stories(edit rng) {
@@ -31,6 +31,10 @@ pub fn deal(number: SeasonNumber) -> Season {
 
   Season { truth, prices, cases }
 }
+
+// Saved games need the same numbers from every release of Stet. It promises that for `below` and
+// `sample`, but not for its own `between`.
+fn between(edit rng: Rng, low: Int, high: Int) -> Int { low + rng.below(high - low + 1) }
 
 // Proofs are drawn from a hat, in which a popular question has many slips.
 fn fill_hat(edit rng: Rng) -> List<Question> {
@@ -72,9 +76,9 @@ fn deal_case(edit rng: Rng, hat: [Question], index: Int, story: Story) -> Case {
   Case {
     story,
     culprit,
-    fee: rng.between(level.least_fee, level.most_fee),
+    fee: between(edit rng, level.least_fee, level.most_fee),
     arrives,
-    deadline: min(arrives + rng.between(2, 4), latest),
+    deadline: min(arrives + between(edit rng, 2, 4), latest),
     proofs: deal_proofs(edit rng, hat, culprit, level.proof_sizes),
   }
 }
