@@ -17,6 +17,21 @@ It's written in Stet, whose pages are experimental, and it has only been tried i
     stet test           # runs the tests
     stet prove          # proves the claims
 
+## Questions for the owner
+
+The spec doesn't settle these. Each says what the game does today, and what it could do instead.
+
+1. **Should a cleared game be recoverable?** Starting a season erases the last one for good, and warns
+   only if that one is unfinished. It could keep the last game, or each season's best purse.
+2. **Should "£8 to go" allow for the deadline?** It adds up each fact's lowest price, however many days
+   that would take. With a teapot, a proof that's due tonight can say £8 and cost £12, and one that
+   can't be finished in time still shows a price. It could show the real cost, or "too late".
+3. **Should the player be told when a save or a move is dropped?** A save that can't be read silently
+   becomes a new season 1, and its text is kept in storage as "game.unread". A tab that has fallen
+   behind another drops a click just as silently. The notepad could say so.
+4. **Should the rival always beat odd jobs?** In a few seasons it doesn't. In season 3802, solving
+   nothing earns "Local genius baffles crime". The top verdicts could need some solved cases.
+
 ## The rules it keeps
 
 These are **proved**, for every season and any order of moves. The claims are in site/src/rules.
@@ -30,6 +45,7 @@ The board and the purse (agency.stet):
   No two facts on the board get the same row of the table of words, either (views/findings.stet).
 - Each fee is paid once, in full, and only from the day that its case arrives until its deadline.
 - An open case that has its proof can always be closed. If you forget, it's closed that night.
+- A case that was proved before it arrived is credited only to facts that were up by then.
 - An outing is accepted just when it's the day's first, asks one or two new questions (or three, with
   a bicycle) from one column or row, and can be paid for. It pins up those facts and no others.
 - A fitting is sold just when it isn't owned yet and can be paid for, and it's then owned. The teapot
@@ -43,7 +59,7 @@ The rest:
   saved game makes its moves in order, once each, and skips the refused ones (moves.stet).
 - A planned outing uses the cheapest lead that covers the picks, is quoted at what it will cost, and
   promises only open cases that it would prove. That it names all of them is only tested (outing.stet).
-- The ledger's amounts add up to the purse. Their dates and words are only tested (accounts.stet).
+- The ledger adds up to the purse. Each line's amount, date and words are only tested (accounts.stet).
 
 **Where the proofs stop.** A claim says nothing about a call that panics, and the one about replaying
 assumes that no move does. None covers the dealing, the browser's storage, which move a button
@@ -61,7 +77,9 @@ These are **only tested**:
   deal would change games that are under way. One checksum holds all 9,999 to their first release.
 - A season's cases overlap, have three proofs each, and fit on the board.
 - Each row of the table of words reads differently, and is about the right topic.
-- Picking tags, the hints, the party line, the rival and the final verdict.
+- Picking tags, the prices on tags and proofs, the hints, the party line, the rival and the verdict.
+- Pressing a button once too often, by key or by finger, doesn't clear a game.
+- The keyboard can light the string of a fact or an open case, and read what any tooltip says.
 - Saving: the stored text, a damaged or edited save, full storage and a second tab. A tab that has
   missed another's move can't play or start a season. It catches up instead. Browsers have no lock
   on their storage, so if two tabs save within a few milliseconds, one move may be lost.
