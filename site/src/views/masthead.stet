@@ -14,7 +14,10 @@ pub view Masthead() {
     <dl>
       <div><dt>"Purse"</dt><dd id="purse" key={game.agency.purse}>"£{game.agency.purse}"</dd></div>
       <div><dt>"Solved"</dt><dd id="solved">"{game.agency.closures.size}"</dd></div>
-      <div tabindex="0" data-tip="Your rivals have the same cases. This was their purse this morning.">
+      <div
+        tabindex="0"
+        data-tip="Your rivals have the same cases. This was their purse this morning."
+      >
         <dt>{rival.name}</dt><dd id="rival">"£{game.rival_purses[game.agency.day - 1]}"</dd>
       </div>
     </dl>
