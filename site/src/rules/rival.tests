@@ -1,3 +1,4 @@
+import crc { crc32 }
 import ./accounts { purse_by_day, was_free }
 import ./deal { deal }
 
@@ -13,6 +14,16 @@ test "buying widely useful facts beats odd jobs, and solves later cases for noth
 // Friends who compare a season are up against the same rival.
 test "the rival finishes with what it always did" {
   expect List.filled_by(6, index => play(deal(index + 1)).purse) == [286, 275, 306, 326, 259, 288]
+}
+
+test "the rival's purse is what it always was, on every night of 300 seasons" {
+  set_time_limit(120s)
+  var checksum: u32 = 0
+  for number in 1..=300 {
+    checksum = crc32(checksum, purse_by_day(play(deal(number))).map(purse => "£{purse}").join(" "))
+  }
+
+  expect checksum == 487538292
 }
 
 test "the books give the purse that the rival really had each morning" {
