@@ -1,5 +1,5 @@
-import test_tabs { BrowserTab, css, open_blank_tab, open_tab }
-import ./steps { buy, end_days, text }
+import test_tabs { css, open_tab }
+import ./steps { buy, end_days, open_save, text }
 
 with test_tabs
 
@@ -13,13 +13,6 @@ fn first_release_save() -> Text {
     `{"follow":[{"interview":"major"},[{"villager":"major","topic":"shopping"}]]}`,
   ]
   `{"season":1,"moves":[` + moves.join(",") + `]}`
-}
-
-fn open_save(save: Str) -> BrowserTab {
-  tab = open_blank_tab()
-  tab.store(:local, "game", save)
-  tab.visit("/")
-  tab
 }
 
 test "a game from the first release carries on where it was left" {

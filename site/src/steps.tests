@@ -1,9 +1,16 @@
-// Steps that the page tests share. They all play season 1, whose first cases are:
+// Steps that the page tests share. Most play season 1, whose first cases are:
 //
 // Marrows, £14, days 1 to 3: the Major's grudge (£8) and Lady Fitch's shopping (£6), and two more.
 // Trophies, £17, days 1 to 3: the Reverend's past (£6) and Mrs Crumb's past (£6), and two more.
 // Tuba, £16, days 1 to 4: the Major's shopping (£12) and Mrs Crumb's past (£6), and two more.
-import test_tabs { BrowserTab, css, wait }
+import test_tabs { BrowserTab, css, open_blank_tab, wait }
+
+pub fn open_save(save: Str) -> BrowserTab {
+  tab = open_blank_tab()
+  tab.store(:local, "game", save)
+  tab.visit("/")
+  tab
+}
 
 pub fn text(tab: BrowserTab, selector: Str) -> Text { tab.texts(css(selector)).join(" | ") }
 
@@ -18,4 +25,10 @@ pub fn end_days(tab: BrowserTab, count: Int) {
     tab.click(css("#end-day"))
     wait(1s)
   }
+}
+
+pub fn buy_fitting(tab: BrowserTab, title: Str) {
+  tab.click("Fittings")
+  tab.click(css("dialog button[aria-label^='{title}:']"))
+  tab.click("Close")
 }
