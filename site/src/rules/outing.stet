@@ -3,7 +3,7 @@ import ./agency { Agency }
 import ./facts { Question }
 import ./gossip { unsolved_cases }
 import ./leads { Lead }
-import ./season { Case, Proof }
+import ./season { Case }
 
 pub data Outing { lead: Lead, questions: List<Question>, cost: Int, solves: List<Case> }
 
@@ -53,18 +53,8 @@ fn cheapest_lead(agency: Agency, questions: [Question]) -> Lead? {
     .min_by(lead => agency.quote(lead, questions))
 }
 
-fn leads_to(question: Question) -> [Lead; 2] {
+pub fn leads_to(question: Question) -> [Lead; 2] {
   [:interview(question.villager), :archive(question.topic)]
-}
-
-// What a fact costs from the cheaper of its two leads.
-fn lowest_price(agency: Agency, question: Question) -> Int {
-  [interview, archive] = leads_to(question)
-  min(agency.price(interview, question), agency.price(archive, question))
-}
-
-pub fn cost_to_finish(agency: Agency, proof: Proof) -> Int {
-  agency.missing(proof).sum(question => lowest_price(agency, question))
 }
 
 // What a fact would cost on the outing that picking it leads to, so that the tags add up to the

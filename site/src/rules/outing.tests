@@ -13,7 +13,6 @@ test "a lone question goes to its cheaper lead" {
   var agency = sample_agency()
   agency.install(:ticket)
   expect plan_outing(agency, [neds_shed])?.lead == :archive(:shed)
-  expect cost_to_finish(agency, [neds_shed, neds_past]) == 4 + 7
 }
 
 test "one fact can finish two cases" {

@@ -2,7 +2,7 @@
 import icons { Icon }
 import ../game
 import ../rules/facts { Question }
-import ../rules/outing { cost_to_finish }
+import ../rules/finishing { cost_to_finish }
 import ../rules/season { Case, Proof }
 import ./findings { topic_icon }
 import ./portrait { Portrait }
@@ -26,7 +26,7 @@ pub view CaseFile(case: Case) {
       <p class="plea">"“{case.story.plea}” " <cite>{case.story.client}</cite></p>
       if @is_open {
         <ul aria-label="Any one of these proofs closes the case">
-          for index, proof in case.proofs key index { <ProofRow proof={proof}/> }
+          for index, proof in case.proofs key index { <ProofRow case={case} proof={proof}/> }
         </ul>
         <Terms case={case}/>
       } else {
@@ -65,13 +65,14 @@ view Terms(case: Case) {
   }
 }
 
-view ProofRow(proof: Proof) {
+view ProofRow(case: Case, proof: Proof) {
   live is_finished = game.agency.missing(proof).is_empty()
+  live cost = cost_to_finish(game.agency, case, proof)
 
   <li class.finished={@is_finished}>
     for question in proof key question.index() { <Clue question={question}/> }
     <span class="to-go">
-      if @is_finished { "Proved" } else { "£{cost_to_finish(game.agency, proof)}" }
+      if @is_finished { "Proved" } else if @cost is some(cost) { "£{cost}" } else { "Too late" }
     </span>
   </li>
 }
