@@ -6,6 +6,10 @@ all come down to the same six people. You have £40 and fourteen days to out-ear
 - **Go out once a day.** Pick price tags from one column to interview a villager, or from one row to
   visit an archive, and pay. The facts stay on the board.
 - **Close cases.** Each lists three proofs. Pin up all of any one by the deadline, and name the culprit.
+- **Watch the clock.** A proof's figure is the least that buys its missing facts in the outings left by
+  its deadline, with the fittings that you own now. Today's counts only if you haven't been out, and your
+  purse and picks don't matter. If there's no way, it fades and says "Too late". Its facts are still
+  for sale, and the case stays open until its deadline.
 - **Buy what's widely useful.** A tag's badge counts the clients who could use it now, and its flames
   hint at future ones. Fittings, such as a bicycle or a good teapot, help too.
 
@@ -23,13 +27,10 @@ The spec doesn't settle these. Each says what the game does today, and what it c
 
 1. **Should a cleared game be recoverable?** Starting a season erases the last one for good, and warns
    only if that one is unfinished. It could keep the last game, or each season's best purse.
-2. **Should "£8 to go" allow for the deadline?** It adds up each fact's lowest price, however many days
-   that would take. With a teapot, a proof that's due tonight can say £8 and cost £12, and one that
-   can't be finished in time still shows a price. It could show the real cost, or "too late".
-3. **Should the player be told when a save or a move is dropped?** A save that can't be read silently
+2. **Should the player be told when a save or a move is dropped?** A save that can't be read silently
    becomes a new season 1, and its text is kept in storage as "game.unread". A tab that has fallen
    behind another drops a click just as silently. The notepad could say so.
-4. **Should the rival always beat odd jobs?** In a few seasons it doesn't. In season 3802, solving
+3. **Should the rival always beat odd jobs?** In a few seasons it doesn't. In season 3802, solving
    nothing earns "Local genius baffles crime". The top verdicts could need some solved cases.
 
 ## The rules it keeps
@@ -59,6 +60,9 @@ The rest:
   saved game makes its moves in order, once each, and skips the refused ones (moves.stet).
 - A planned outing uses the cheapest lead that covers the picks, is quoted at what it will cost, and
   promises only open cases that it would prove. That it names all of them is only tested (outing.stet).
+- A proof that has a price can be finished in time for exactly that much, and for no less, with the
+  fittings that are owned. One that's too late can't be. The claims have their own account of what
+  fits in an outing and in the days left, and a test compares it with real moves (finishing.stet).
 - The ledger adds up to the purse. Each line's amount, date and words are only tested (accounts.stet).
 
 **Where the proofs stop.** A claim says nothing about a call that panics, and the one about replaying
@@ -77,7 +81,7 @@ These are **only tested**:
   deal would change games that are under way. One checksum holds all 9,999 to their first release.
 - A season's cases overlap, have three proofs each, and fit on the board.
 - Each row of the table of words reads differently, and is about the right topic.
-- Picking tags, the prices on tags and proofs, the hints, the party line, the rival and the verdict.
+- Picking tags, the prices on tags, the hints, the party line, the rival and the verdict.
 - Pressing a button once too often, by key or by finger, doesn't clear a game.
 - The keyboard can light the string of a fact or an open case, and read what any tooltip says.
 - Saving: the stored text, a damaged or edited save, full storage and a second tab. A tab that has

@@ -45,3 +45,13 @@ test "a bicycle brings three sheds back within reach" {
   buy_fitting(tab, "Bicycle")
   expect text(tab, "#case-marrows .to-go") == "Too late | Too late | £23"
 }
+
+test "a row of four faces has room to say that it's too late" {
+  set_time_limit(120s)
+  tab = open_save(`{"season":1,"moves":[` + List.filled(13, `"end_day"`).join(",") + `]}`)
+  expect text(tab, "#case-mastermind .to-go") == "Too late | Too late | Too late"
+  for width in [320, 768, 1000, 1280, 1920] {
+    tab.resize(width, 800)
+    expect not tab.overflows_horizontally(css(".cases li"))
+  }
+}

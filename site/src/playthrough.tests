@@ -11,6 +11,7 @@ with test_tabs
 data Tally {
   season: Season,
   day: Int = 1,
+  has_been_out: Bool = false,
   purse: Int = 40,
   known: List<Question> = [],
   paid: List<Case> = [],
@@ -25,6 +26,21 @@ fn Tally.cost(self, questions: [Question]) -> Int {
 }
 
 fn Tally.is_proved(self, case: Case) -> Bool { case.proofs.any(proof => @cost(proof) == 0) }
+
+// With no fittings, an outing asks one question, or two that share a row or a column.
+fn fit(questions: [Question], outings: Int) -> Bool {
+  first = questions.first() else return true
+  others = questions[1..]
+  partners = others.filter(it => it.villager == first.villager or it.topic == first.topic)
+  outings > 0
+    and (fit(others, outings - 1)
+      or partners.any(partner => fit(others.filter(it => it != partner), outings - 1)))
+}
+
+fn Tally.is_in_time(self, case: Case, proof: [Question]) -> Bool {
+  days_left = case.deadline - @day + 1
+  fit(proof.filter(it => not @known.has(it)), if @has_been_out { days_left - 1 } else { days_left })
+}
 
 // The two most useful facts of the most useful row, as far as the purse goes.
 fn Tally.shopping_list(self) -> List<Question> {
@@ -45,9 +61,14 @@ const deadlines = ["Due tonight", "Due tomorrow", "Due in 2 days", "Due in 3 day
 
 fn read_back_case(tab: BrowserTab, tally: Tally, case: Case) {
   file = "#case-{case.story.name}"
-  to_go = case.proofs.map(proof => "£{tally.cost(proof)}".replace("£0", "Proved"))
+  to_go = case.proofs.map(proof => {
+    if not tally.is_in_time(case, proof) { return "Too late" }
+    "£{tally.cost(proof)}".replace("£0", "Proved")
+  })
+
   expect tab.texts(css("{file} .to-go")) == to_go
   expect tab.texts(css("{file} .finished .to-go")) == to_go.filter(words => words == "Proved")
+  expect tab.texts(css("{file} .too-late .to-go")) == to_go.filter(words => words == "Too late")
 
   terms = text(tab, "{file} .collect, {file} .fee, {file} .deadline")
   if tally.is_proved(case) {
@@ -88,6 +109,7 @@ test "the board agrees with a plain tally on every day of a season" {
   var tally = Tally { season: deal(number) }
   for day in 1..=14 {
     tally.day = day
+    tally.has_been_out = false
     read_back(tab, tally)
     questions = tally.shopping_list()
     if day % 5 == 0 or questions.is_empty() {
@@ -105,6 +127,7 @@ test "the board agrees with a plain tally on every day of a season" {
     )
     tally.purse -= tally.cost(questions)
     tally.known += questions
+    tally.has_been_out = true
     read_back(tab, tally)
 
     // On the other days, the fees are left to be collected that night.

@@ -25,7 +25,9 @@ li:first-child::before { content: "" }
 li:hover { background: #0000000f }
 li.finished { background: #cfe6c4; color: var(--good); font-weight: 700 }
 .to-go { margin-left: auto; font-size: .88em; line-height: .9; text-align: right; white-space: nowrap }
-li:not(.finished) .to-go::after { content: "to go"; display: block; color: var(--faded-ink); font-size: .8em }
+li:not(.finished, .too-late) .to-go::after { content: "to go"; display: block; color: var(--faded-ink); font-size: .8em }
+li.too-late { color: var(--faded-ink); font-style: italic }
+li.too-late .clue:not([aria-pressed=true], :focus-visible) { opacity: .45 }
 
 .clue {
   position: relative;

@@ -69,7 +69,7 @@ view ProofRow(case: Case, proof: Proof) {
   live is_finished = game.agency.missing(proof).is_empty()
   live cost = cost_to_finish(game.agency, case, proof)
 
-  <li class.finished={@is_finished}>
+  <li class.finished={@is_finished} class.too-late={@cost is none}>
     for question in proof key question.index() { <Clue question={question}/> }
     <span class="to-go">
       if @is_finished { "Proved" } else if @cost is some(cost) { "£{cost}" } else { "Too late" }
