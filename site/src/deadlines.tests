@@ -55,3 +55,19 @@ test "a row of four faces has room to say that it's too late" {
     expect not tab.overflows_horizontally(css(".cases li"))
   }
 }
+
+test "a badge stops counting a client once their proof is too late" {
+  tab = open_tab("/")
+  expect text(tab, "#tag-major-shopping .clients") == "3"
+  buy(tab, ["ned-shed"])
+  expect text(tab, "#tag-major-shopping .clients") == "2"
+}
+
+test "a fact that only lost causes need has no badge" {
+  tab = open_tab("/")
+  end_days(tab, 2)
+  expect text(tab, "#tag-major-shopping .clients") == "4"
+  expect tab.count(css("#tag-lady-past .clients")) == 0
+  expect tab.attribute("Lady Fitch's past", "data-tip")
+    == "£10. Wanted by 0 clients now, and 4 to 6 future cases."
+}
