@@ -89,8 +89,11 @@ fn read_back(tab: BrowserTab, tally: Tally) {
     == for_sale.map(question => "£{tally.season.price(question)}")
 
   waiting = tally.open_cases().filter(case => not tally.is_proved(case))
-  clients =
-    for_sale.map(question => waiting.count(case => case.proofs.any(proof => proof.has(question))))
+  clients = for_sale.map(
+    question => waiting.count(
+      case => case.proofs.any(proof => proof.has(question) and tally.is_in_time(case, proof))
+    )
+  )
   expect tab.texts(css(".tag .clients"))
     == clients.filter(count => count > 0).map(count => "{count}")
 
