@@ -10,8 +10,8 @@ all come down to the same six people. You have £40 and fourteen days to out-ear
   its deadline, with the fittings that you own now. Today's counts only if you haven't been out, and your
   purse and picks don't matter. If there's no way, it fades and says "Too late". Its facts are still
   for sale, and the case stays open until its deadline.
-- **Buy what's widely useful.** A tag's badge counts the clients who could use it now, and its flames
-  hint at future ones. Fittings, such as a bicycle or a good teapot, help too.
+- **Buy what's widely useful.** A tag's badge counts the clients who need it for a proof that isn't too
+  late, and its flames hint at future ones. Fittings, such as a bicycle or a good teapot, help too.
 
 The game is saved in the browser. A season's number always deals the same cases, so friends can compare.
 
@@ -81,7 +81,7 @@ These are **only tested**:
   deal would change games that are under way. One checksum holds all 9,999 to their first release.
 - A season's cases overlap, have three proofs each, and fit on the board.
 - Each row of the table of words reads differently, and is about the right topic.
-- Picking tags, the prices on tags, the hints, the party line, the rival and the verdict.
+- Picking tags, the prices and badges on tags, the hints, the party line, the rival and the verdict.
 - Pressing a button once too often, by key or by finger, doesn't clear a game.
 - The keyboard can light the string of a fact or an open case, and read what any tooltip says.
 - Saving: the stored text, a damaged or edited save, full storage and a second tab. A tab that has

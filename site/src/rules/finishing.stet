@@ -1,8 +1,7 @@
 // What it would take to finish a proof before its case goes cold.
 import ./agency { Agency }
 import ./facts { Question }
-import ./leads { Lead }
-import ./outing { leads_to }
+import ./leads { Lead, leads_to }
 import ./season { Case, Proof }
 
 part proofs/finishing

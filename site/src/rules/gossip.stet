@@ -1,6 +1,7 @@
 // The hints that an agency has about which facts are worth buying.
 import ./agency { Agency }
 import ./facts { Question }
+import ./finishing { cost_to_finish }
 import ./season { Case }
 
 // Gossip is a rough but honest guide to how many future cases could use a fact.
@@ -32,6 +33,11 @@ pub fn unsolved_cases(agency: Agency) -> List<Case> {
   agency.open_cases().filter(case => not agency.can_close(case))
 }
 
+// A client only counts if the fact is in a proof that can still be finished in time.
 pub fn clients_wanting(agency: Agency, question: Question) -> Int {
-  unsolved_cases(agency).count(case => case.wants(question))
+  unsolved_cases(agency).count(
+    case => case.proofs.any(
+      proof => proof.has(question) and cost_to_finish(agency, case, proof) is not none
+    )
+  )
 }

@@ -6,6 +6,10 @@ import ./fittings { Fitting }
 pub type Lead = interview(Villager) | archive(Topic)
 pub Lead is Json
 
+pub fn leads_to(question: Question) -> [Lead; 2] {
+  [:interview(question.villager), :archive(question.topic)]
+}
+
 pub fn Lead.covers(self, question: Question) -> Bool {
   match self {
     :interview(villager) => question.villager == villager

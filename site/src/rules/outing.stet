@@ -2,7 +2,7 @@
 import ./agency { Agency }
 import ./facts { Question }
 import ./gossip { unsolved_cases }
-import ./leads { Lead }
+import ./leads { Lead, leads_to }
 import ./season { Case }
 
 pub data Outing { lead: Lead, questions: List<Question>, cost: Int, solves: List<Case> }
@@ -51,10 +51,6 @@ fn cheapest_lead(agency: Agency, questions: [Question]) -> Lead? {
   leads_to(try questions.first())
     .filter(lead => questions.all(question => lead.covers(question)))
     .min_by(lead => agency.quote(lead, questions))
-}
-
-pub fn leads_to(question: Question) -> [Lead; 2] {
-  [:interview(question.villager), :archive(question.topic)]
 }
 
 // What a fact would cost on the outing that picking it leads to, so that the tags add up to the

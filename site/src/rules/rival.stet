@@ -2,7 +2,7 @@
 // It never buys a fitting or plans beyond today's outing, so it can be beaten.
 import ./agency { Agency, odd_job_pay }
 import ./facts { all_questions }
-import ./gossip { clients_wanting, gossip_about }
+import ./gossip { gossip_about, unsolved_cases }
 import ./outing { Outing, plan_outing }
 import ./season { Season }
 
@@ -40,10 +40,11 @@ fn possible_outings(agency: Agency) -> List<Outing> {
   outings
 }
 
+// Unlike a tag's badge, the rival counts a client even if it's too late to help them.
 fn worth(agency: Agency, outing: Outing) -> Int {
   promise = outing.questions.sum(
     question => pounds_per_flame * gossip_about(agency, question).flames
-      + clients_wanting(agency, question)
+      + unsolved_cases(agency).count(case => case.wants(question))
   )
   outing.solves.sum(case => case.fee) + promise - outing.cost
 }
