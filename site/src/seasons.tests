@@ -1,5 +1,5 @@
 import test_tabs { css, open_tab }
-import ./steps { buy, end_days, text }
+import ./steps { buy, end_days, open_save, text }
 
 with test_tabs
 
@@ -109,4 +109,15 @@ test "the warning about starting a season comes after any move, and not before" 
   end_days(tab, days)
   tab.click("Season 1")
   expect tab.is_visible("Starting a season clears your board.") == (days > 0)
+}
+
+test "a season of odd jobs isn't praised for a rival's bad luck" {
+  set_time_limit(120s)
+  (number, rival) = each((3802, "£68"), (220, "£82"))
+  tab = open_save(`{"moves":[],"season":` + "{number}" + `}`)
+  end_days(tab, 14)
+  expect text(tab, ".figures dd") == "£82 | {rival} | 0 of 20 | 0"
+  expect text(tab, "dialog h3").lower_ascii() == "odd-job firm also does detection"
+  expect text(tab, "dialog hgroup p")
+    == "The village expects a detective to solve at least five cases."
 }
