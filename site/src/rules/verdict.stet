@@ -9,7 +9,10 @@ pub table Rank | headline: Str                         | remark: Str {
   nuisance     | "Village asks what the string is for" | "Experts advise buying facts that several clients want at once."
 }
 
-pub fn rank(purse: Int, rival_purse: Int) -> Rank {
+pub fn rank(purse: Int, rival_purse: Int, solved: Int) -> Rank {
+  // However badly the rival does, nobody is praised as a detective without solving five cases.
+  claim solved >= 5 or result is not (:legend | :winner | :level | :close)
+
   if purse == rival_purse { return :level }
   if purse * 100 >= rival_purse * 110 { return :legend }
   if purse > rival_purse { return :winner }
@@ -17,6 +20,9 @@ pub fn rank(purse: Int, rival_purse: Int) -> Rank {
   if purse * 100 >= rival_purse * 50 { :plodder } else { :nuisance }
 }
 
-expect [220, 219, 201, 200].map(purse => rank(purse, 200)) == [:legend, :winner, :winner, :level]
-expect [199, 170, 169, 99].map(purse => rank(purse, 200)) == [:close, :close, :plodder, :nuisance]
-expect rank(100, 200) == :plodder
+expect [220, 219, 201, 200].map(purse => rank(purse, 200, 5)) == [:legend, :winner, :winner, :level]
+
+expect [199, 170, 169, 99].map(purse => rank(purse, 200, 5))
+  == [:close, :close, :plodder, :nuisance]
+
+expect rank(100, 200, 5) == :plodder

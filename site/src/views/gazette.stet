@@ -18,7 +18,7 @@ pub view Gazette() {
 }
 
 view FrontPage() {
-  live verdict = rank(game.agency.purse, game.rival_agency.purse)
+  live verdict = rank(game.agency.purse, game.rival_agency.purse, game.agency.closures.size)
 
   <hgroup><h3>{@verdict.headline}</h3><p>{@verdict.remark}</p></hgroup>
   <Figures/>
