@@ -12,6 +12,9 @@ all come down to the same six people. You have £40 and fourteen days to out-ear
   for sale, and the case stays open until its deadline.
 - **Buy what's widely useful.** A tag's badge counts the clients who need it for a proof that isn't too
   late, and its flames hint at future ones. Fittings, such as a bicycle or a good teapot, help too.
+- **Solve at least five.** With fewer, any verdict better than "Detective means well" becomes "Odd-job
+  firm also does detection". The rival has a few bad seasons, such as 220 and 3802, in which odd jobs
+  alone match or beat its purse.
 
 The game is saved in the browser. A season's number always deals the same cases, so friends can compare.
 
@@ -30,8 +33,6 @@ The spec doesn't settle these. Each says what the game does today, and what it c
 2. **Should the player be told when a save or a move is dropped?** A save that can't be read silently
    becomes a new season 1, and its text is kept in storage as "game.unread". A tab that has fallen
    behind another drops a click just as silently. The notepad could say so.
-3. **Should the rival always beat odd jobs?** In a few seasons it doesn't. In season 3802, solving
-   nothing earns "Local genius baffles crime". The top verdicts could need some solved cases.
 
 ## The rules it keeps
 
@@ -63,6 +64,8 @@ The rest:
 - A proof that has a price can be finished in time for exactly that much, and for no less, with the
   fittings that are owned. One that's too late can't be. The claims have their own account of what
   fits in an outing and in the days left, and a test compares it with real moves (finishing.stet).
+- With fewer than five cases solved, the verdict is never one of the top four. It's the odd-job one
+  just when fewer than five are solved and the purse is at least 85% of the rival's (verdict.stet).
 - The ledger adds up to the purse. Each line's amount, date and words are only tested (accounts.stet).
 
 **Where the proofs stop.** A claim says nothing about a call that panics, and the one about replaying
@@ -81,7 +84,8 @@ These are **only tested**:
   deal would change games that are under way. One checksum holds all 9,999 to their first release.
 - A season's cases overlap, have three proofs each, and fit on the board.
 - Each row of the table of words reads differently, and is about the right topic.
-- Picking tags, the prices and badges on tags, the hints, the party line, the rival and the verdict.
+- Picking tags, the prices and badges on tags, the hints, the party line, the rival, and which
+  verdict a purse earns.
 - Pressing a button once too often, by key or by finger, doesn't clear a game.
 - The keyboard can light the string of a fact or an open case, and read what any tooltip says.
 - Saving: the stored text, a damaged or edited save, full storage and a second tab. A tab that has

@@ -121,3 +121,28 @@ test "a season of odd jobs isn't praised for a rival's bad luck" {
   expect text(tab, "dialog hgroup p")
     == "The village expects a detective to solve at least five cases."
 }
+
+test "a good purse earns its headline with five cases solved, and not with four" {
+  set_time_limit(120s)
+  (tags, figures, headline) = each(
+    (
+      "major-past vicar-grudge lady-shopping ned-past postmistress-alibi",
+      "£110 | £82 | 4 of 20",
+      "odd-job firm also does detection",
+    ),
+    (
+      "vicar-grudge lady-alibi postmistress-grudge lady-shopping major-past",
+      "£116 | £82 | 5 of 20",
+      "local genius baffles crime",
+    ),
+  )
+  tab = open_save(`{"season":220,"moves":[]}`)
+  for tag in tags.words() {
+    buy(tab, [tag])
+    end_days(tab, 1)
+  }
+
+  end_days(tab, 9)
+  expect text(tab, ".figures dd").starts_with(figures)
+  expect text(tab, "dialog h3").lower_ascii() == headline
+}
