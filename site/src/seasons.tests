@@ -146,3 +146,13 @@ test "a good purse earns its headline with five cases solved, and not with four"
   expect text(tab, ".figures dd").starts_with(figures)
   expect text(tab, "dialog h3").lower_ascii() == headline
 }
+
+test "the season's form warns before it clears a finished season" {
+  set_time_limit(120s)
+  tab = open_tab("/")
+  end_days(tab, 14)
+  expect text(tab, ".figures dd") == "£82 | £286 | 0 of 20 | 0"
+  tab.click("Close")
+  tab.click("Season 1")
+  expect tab.is_visible("Starting a season clears your board.")
+}
