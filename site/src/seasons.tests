@@ -1,5 +1,5 @@
 import test_tabs { css, open_tab }
-import ./steps { buy, end_days, open_save, text }
+import ./steps { buy, buy_fitting, end_days, open_save, text }
 
 with test_tabs
 
@@ -104,11 +104,22 @@ test "no fitting is on sale once the season is over" {
 
 test "the warning about starting a season comes after any move, and not before" {
   set_time_limit(120s)
-  days = each(0, 1)
   tab = open_tab("/")
-  end_days(tab, days)
+  for days in 0..=14 {
+    if days == 14 { tab.click("Close") }
+    tab.click("Season 1")
+    expect tab.is_visible("Starting a season clears your board.") == (days > 0)
+    tab.click("Close")
+    if days < 14 { end_days(tab, 1) }
+  }
+}
+
+test "a fact or a fitting on the first day is enough for the warning" {
+  set_time_limit(120s)
+  tab = open_tab("/")
+  if each(true, false) { buy(tab, ["ned-shed"]) } else { buy_fitting(tab, "Party line") }
   tab.click("Season 1")
-  expect tab.is_visible("Starting a season clears your board.") == (days > 0)
+  expect tab.is_visible("Starting a season clears your board.")
 }
 
 test "a season of odd jobs isn't praised for a rival's bad luck" {
