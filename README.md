@@ -17,6 +17,8 @@ all come down to the same six people. You have £40 and fourteen days to out-ear
   alone match or beat its purse.
 
 The game is saved in the browser. A season's number always deals the same cases, so friends can compare.
+Starting a season clears the last one for good. The season's form warns of that once a move has been
+made, also after the fête. The Gazette's two buttons don't.
 
 It's written in Stet, whose pages are experimental, and it has only been tried in Chromium.
 
@@ -28,9 +30,7 @@ It's written in Stet, whose pages are experimental, and it has only been tried i
 
 The spec doesn't settle these. Each says what the game does today, and what it could do instead.
 
-1. **Should a cleared game be recoverable?** Starting a season erases the last one for good, and warns
-   only if that one is unfinished. It could keep the last game, or each season's best purse.
-2. **Should the player be told when a save or a move is dropped?** A save that can't be read silently
+1. **Should the player be told when a save or a move is dropped?** A save that can't be read silently
    becomes a new season 1, and its text is kept in storage as "game.unread". A tab that has fallen
    behind another drops a click just as silently. The notepad could say so.
 

@@ -24,7 +24,7 @@ pub live season = deal(@season_number)
 pub live agency = replay(@season, @saved.value.moves)
 pub live plan = plan_outing(@agency, @picks)
 pub live can_go_out = not @agency.has_been_out and not @agency.is_over()
-pub live is_under_way = not @saved.value.moves.is_empty() and not @agency.is_over()
+pub live has_begun = not @saved.value.moves.is_empty()
 
 pub live rival_agency = rival.play(@season)
 pub live rival_purses = purse_by_day(@rival_agency)

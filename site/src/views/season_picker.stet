@@ -17,7 +17,7 @@ pub view SeasonPicker(on.start) {
     </p>
     // With the focus here, a second press of the Enter that opened this would clear the game.
     <label>"Season number" <input inputmode="numeric" value={edit @number}/></label>
-    if game.is_under_way {
+    if game.has_begun {
       <p class="alert warning">"Starting a season clears your board."</p>
     }
     <footer><button class="primary" disabled={@number is none}>"Start the season"</button></footer>
