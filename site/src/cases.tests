@@ -74,3 +74,13 @@ test "a proof's faces match the suspects' photographs" {
     expect tab.attribute(face, "fill") == tab.attribute(css("#suspect-{villager} rect"), "fill")
   }
 }
+
+const hint = "Choose from one column to interview a villager, or from one row to visit an archive."
+
+test "the first morning has the news and the hint, and the hint goes once a fact is bought" {
+  tab = open_tab("/")
+  expect tab.texts(css(".notepad p")) == ["3 new clients have called.", hint]
+  buy(tab, ["ned-shed"])
+  end_days(tab, 1)
+  expect tab.texts(css(".notepad p")) == ["2 new clients have called."]
+}
