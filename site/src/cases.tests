@@ -1,5 +1,5 @@
 import test_tabs { css, open_tab }
-import ./steps { buy, end_days, text }
+import ./steps { buy, buy_fitting, end_days, text }
 
 with test_tabs
 
@@ -83,4 +83,22 @@ test "the first morning has the news and the hint, and the hint goes once a fact
   buy(tab, ["ned-shed"])
   end_days(tab, 1)
   expect tab.texts(css(".notepad p")) == ["2 new clients have called."]
+}
+
+test "every morning has the hint beside its news, until the season's first fact is bought" {
+  set_time_limit(120s)
+  first_outing = each(1, 6, 14)
+  tab = open_tab("/")
+  buy_fitting(tab, "Party line")
+  for day in 1..=14 {
+    lines = tab.texts(css(".notepad p"))
+    has_news = lines.any(line => line != hint)
+    expect has_news or day == 14
+    expect lines.has(hint) == (day <= first_outing or not has_news)
+    if day == first_outing { buy(tab, ["ned-shed"]) }
+    end_days(tab, 1)
+  }
+
+  tab.click("Try this season again")
+  expect tab.is_visible(hint)
 }
