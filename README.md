@@ -4,7 +4,8 @@ A game about running a detective agency in the village of Much Meddling, where t
 all come down to the same six people. You have £40 and fourteen days to out-earn Snoop & Daughter.
 
 - **Go out once a day.** Pick price tags from one column to interview a villager, or from one row to
-  visit an archive, and pay. The facts stay on the board.
+  visit an archive, and pay. The facts stay on the board. Until the season's first fact is bought,
+  the morning's notepad has this hint as well as the news.
 - **Close cases.** Each lists three proofs. Pin up all of any one by the deadline, and name the culprit.
 - **Watch the clock.** A proof's figure is the least that buys its missing facts in the outings left by
   its deadline, with the fittings that you own now. Today's counts only if you haven't been out, and your

@@ -32,10 +32,9 @@ view Prompt() {
 
   <div>
     <h2>"Pick up to {game.agency.questions_per_outing()} price tags for today's outing"</h2>
-    if @news.is_empty() {
+    if not @news.is_empty() { <p>{@news}</p> }
+    if @news.is_empty() or game.agency.pins.is_empty() {
       <p>"Choose from one column to interview a villager, or from one row to visit an archive."</p>
-    } else {
-      <p>{@news}</p>
     }
   </div>
 }
