@@ -1,6 +1,6 @@
 // The notepad owns up when a save or a click is dropped.
 import test_tabs { BrowserTab, css, open_tab, wait }
-import ./steps { buy, end_days, open_save, text }
+import ./steps { buy, buy_fitting, end_days, open_save, text }
 
 with test_tabs
 
@@ -8,6 +8,10 @@ const unreadable = "Your saved game couldn't be read, so this is a new one."
 const moved_on = "This game has moved on in another tab, so that click was ignored."
 
 const neds_shed = `{"follow":[{"interview":"ned"},[{"villager":"ned","topic":"shed"}]]}`
+
+const two_pasts = `{"follow":[{"archive":"past"},[{"villager":"vicar","topic":"past"},{"villager":"baker","topic":"past"}]]}`
+
+fn nights(count: Int) -> List<Text> { List.filled(count, `"end_day"`) }
 
 fn save_of(season: Int, moves: [Text]) -> Text {
   `{"season":` + "{season}" + `,"moves":[` + moves.join(",") + `]}`
@@ -33,4 +37,86 @@ test "a stale tab says that its click was ignored, until the next one counts" {
   expect tab.count(css("#place-ned-shed .fact")) == 1 and mishaps(tab) == [moved_on]
   end_days(tab, 1)
   expect text(tab, "#today") == "Day 2 of 14" and mishaps(tab).is_empty()
+}
+
+// Every click that changes the saved game.
+type Click = pay | collect | fitting | night | season_form | try_again | next_season
+
+fn make(tab: BrowserTab, click: Click) {
+  match click {
+    :pay => buy(tab, ["ned-alibi"])
+    :collect => tab.click("Name the culprit, collect £17")
+    :fitting => buy_fitting(tab, "Party line")
+    :night => end_days(tab, 1)
+    :season_form => {
+      tab.click(css("nav > :last-child"))
+      tab.click("Start the season")
+    }
+    :try_again => tab.click("Try this season again")
+    :next_season => tab.click("On to season 2")
+  }
+}
+
+test "each click either changes the game and clears the notepad, or is reported" {
+  set_time_limit(120s)
+  click = each(Click.all)
+  ready = save_of(1, match click {
+    :collect => [two_pasts]
+    :try_again | :next_season => nights(14)
+    else => nights(1)
+  })
+
+  tab = open_save(ready)
+  expect mishaps(tab).is_empty()
+
+  // The other tab is in the morning, back from its outing, or at the fête.
+  latest = save_of(1, each(nights(2), [neds_shed], [neds_shed] + nights(14)))
+  tab.store(:local, "game", latest, is_heard: false)
+  make(tab, click)
+  expect tab.stored(:local, "game") == latest and mishaps(tab) == [moved_on]
+
+  // Neither time nor catching up with the other tab is a move of this one's.
+  tab.store(:local, "game", ready)
+  wait(10m)
+  expect mishaps(tab) == [moved_on]
+
+  make(tab, click)
+  expect tab.stored(:local, "game") != ready and mishaps(tab).is_empty()
+}
+
+test "any save that can't be read is reported, until a move or a new season, saved or not" {
+  set_time_limit(120s)
+  tab = open_save(each("", `{"season":0}`, `{"season":2,"moves":["nap"]}`, `{"season":2,"mov`))
+  expect mishaps(tab) == [unreadable] and tab.is_visible("Season 1")
+  tab.set_storage_full(each(false, true))
+  make(tab, each(Click.fitting, Click.night, Click.season_form))
+  expect mishaps(tab).is_empty()
+}
+
+test "a dropped click isn't a move, so both messages can be up at once" {
+  tab = open_save("oops")
+  tab.store(:local, "game", save_of(1, nights(1)), is_heard: false)
+  make(tab, :pay)
+  expect mishaps(tab) == [unreadable, moved_on]
+  make(tab, :pay)
+  expect mishaps(tab).is_empty()
+}
+
+test "a first visit says nothing, and nor does a tab that catches up by itself" {
+  (first, second) = (open_tab("/"), open_tab("/"))
+  expect mishaps(first).is_empty()
+  second.click("Old Ned's shed")
+  end_days(first, 1)
+  end_days(second, 1)
+  for tab in [first, second] {
+    expect text(tab, "#today") == "Day 3 of 14" and mishaps(tab).is_empty()
+  }
+}
+
+test "a tab whose save is spoiled keeps its own game, and doesn't call it a new one" {
+  tab = open_save(save_of(1, nights(1)))
+  tab.store(:local, "game", "oops")
+  expect text(tab, "#today") == "Day 2 of 14" and mishaps(tab).is_empty()
+  end_days(tab, 1)
+  expect tab.stored(:local, "game") == save_of(1, nights(2))
 }
