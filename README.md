@@ -21,19 +21,18 @@ The game is saved in the browser. A season's number always deals the same cases,
 Starting a season clears the last one for good. The season's form warns of that once a move has been
 made, also after the fête. The Gazette's two buttons don't.
 
+The notepad says so when the saved game can't be read and a new one takes its place, and when a move or
+a new season is dropped because another tab has changed the game. Each message stays until that tab
+next makes a move or starts a season, so both can be up at once. Neither is saved: a reload forgets a
+dropped click, and reports an unreadable save again if it's still there. That text is kept in storage as
+"game.unread" once it's saved over. A first visit says nothing, and nor does a tab that catches up
+without losing a click.
+
 It's written in Stet, whose pages are experimental, and it has only been tried in Chromium.
 
     stet run --watch    # serves the page
     stet test           # runs the tests
     stet prove          # proves the claims
-
-## Questions for the owner
-
-The spec doesn't settle these. Each says what the game does today, and what it could do instead.
-
-1. **Should the player be told when a save or a move is dropped?** A save that can't be read silently
-   becomes a new season 1, and its text is kept in storage as "game.unread". A tab that has fallen
-   behind another drops a click just as silently. The notepad could say so.
 
 ## The rules it keeps
 
@@ -90,7 +89,7 @@ These are **only tested**:
 - Pressing a button once too often, by key or by finger, doesn't clear a game.
 - The keyboard can light the string of a fact or an open case, and read what any tooltip says.
 - Saving: the stored text, a damaged or edited save, full storage and a second tab. A tab that has
-  missed another's move can't play or start a season. It catches up instead. Browsers have no lock
+  missed another's move can't play or start a season. It catches up and says so. Browsers have no lock
   on their storage, so if two tabs save within a few milliseconds, one move may be lost.
 - What the page shows, including its figures, its chart and where each string ends. Three whole
   seasons are read back against a plain tally.

@@ -18,6 +18,21 @@ live saved = storage.slot("game", SavedGame {}, on.outside_change: @picks.clear(
 // The questions that the player has picked for today's outing, and hasn't paid for yet.
 pub var picks = List<Question>()
 
+pub table Mishap | words: Str {
+  unreadable_save | "Your saved game couldn't be read, so this is a new one."
+  dropped_click | "This game has moved on in another tab, so that click was ignored."
+}
+
+// What has gone wrong since this tab last made a move or started a season.
+pub var mishaps = Set<Mishap>()
+
+// A tab that already has a game keeps it if the saved text is spoiled, and so has lost nothing.
+task report_unreadable_save {
+  run while @saved.is_unreadable and @saved.found is none
+
+  @mishaps.add(:unreadable_save)
+}
+
 pub live season_number = @saved.value.season
 pub live next_season = season_after(@season_number)
 pub live season = deal(@season_number)
@@ -29,19 +44,28 @@ pub live has_begun = not @saved.value.moves.is_empty()
 pub live rival_agency = rival.play(@season)
 pub live rival_purses = purse_by_day(@rival_agency)
 
-// If another tab has moved on, the player hasn't seen the game that this would clear, so it stays.
-pub fn start(number: SeasonNumber) {
-  @picks.clear()
+// If another tab has moved on, the player hasn't seen the game that this would replace, so it stays.
+fn save(next: SavedGame) {
   seen = @saved.value
-  @saved.change(latest => if latest == seen { latest = SavedGame { season: number } })
+  is_accepted = @saved.change(latest => {
+    if latest != seen { return false }
+    latest = copy next
+    true
+  })
+
+  if is_accepted { @mishaps.clear() } else { @mishaps.add(:dropped_click) }
 }
 
-// Saves a move if the rules allow it, and no other tab has changed the game that it was meant for.
+pub fn start(number: SeasonNumber) {
+  @picks.clear()
+  save(SavedGame { season: number })
+}
+
+// Saves a move if the rules allow it.
 fn play(move: Move) {
   var trial = copy @agency
   make_move(edit trial, move) catch Refusal(_) { return }
-  seen = @saved.value
-  @saved.change(latest => if latest == seen { latest.moves.push(copy move) })
+  save(SavedGame { ..@saved.value, moves: @saved.value.moves + [move] })
 }
 
 pub fn pick(question: Question) {

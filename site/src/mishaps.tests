@@ -1,6 +1,7 @@
 // The notepad owns up when a save or a click is dropped.
-import test_tabs { BrowserTab, css, open_tab, wait }
-import ./steps { buy, buy_fitting, end_days, open_save, text }
+import test_tabs { BoundingBox, BrowserTab, css, open_tab, wait }
+import ./rules/facts { Topic }
+import ./steps { buy, end_days, open_save, text }
 
 with test_tabs
 
@@ -46,7 +47,13 @@ fn make(tab: BrowserTab, click: Click) {
   match click {
     :pay => buy(tab, ["ned-alibi"])
     :collect => tab.click("Name the culprit, collect £17")
-    :fitting => buy_fitting(tab, "Party line")
+    :fitting => {
+      tab.click("Fittings")
+      tab.click("Party line: buy for £3")
+
+      // A tab that has just caught up with the fête has the Gazette open as well.
+      for _ in 0..tab.count(css("dialog")) { tab.press("escape") }
+    }
     :night => end_days(tab, 1)
     :season_form => {
       tab.click(css("nav > :last-child"))
@@ -77,7 +84,7 @@ test "each click either changes the game and clears the notepad, or is reported"
 
   // Neither time nor catching up with the other tab is a move of this one's.
   tab.store(:local, "game", ready)
-  wait(10m)
+  wait(1m)
   expect mishaps(tab) == [moved_on]
 
   make(tab, click)
@@ -119,4 +126,47 @@ test "a tab whose save is spoiled keeps its own game, and doesn't call it a new 
   expect text(tab, "#today") == "Day 2 of 14" and mishaps(tab).is_empty()
   end_days(tab, 1)
   expect tab.stored(:local, "game") == save_of(1, nights(2))
+}
+
+fn lies_within(box: BoundingBox, width: Int, height: Int) -> Bool {
+  box.x >= 0.0
+    and box.y >= 0.0
+    and box.x + box.width <= F64(width)
+    and box.y + box.height <= F64(height)
+}
+
+// The notepad is at its tallest with day 4's news and the hint, or with three facts' notes.
+test "the messages hide no button, on a phone or a laptop" {
+  set_time_limit(5m)
+  (width, height) = each((320, 568), (740, 360), (1280, 800))
+  sheds = ["major", "vicar", "lady"].map(name => `{"topic":"shed","villager":"` + name + `"}`)
+  outing = `{"follow":[{"archive":"shed"},[` + sheds.join(",") + `]]}`
+  has_been_out = each(false, true)
+  tab = open_save("oops")
+  tab.resize(width, height)
+  moves = if has_been_out { nights(3) + [`{"install":"bicycle"}`, outing] } else { nights(3) }
+  tab.store(:local, "game", save_of(1, moves), is_heard: false)
+  end_days(tab, 1)
+  expect tab.count(css(".notes li")) == if has_been_out { 3 } else { 0 }
+  expect_buttons_clear(tab, width, height)
+
+  if not has_been_out {
+    tab.click("Old Ned's shed")
+    expect tab.is_visible("Pay £5")
+    expect_buttons_clear(tab, width, height)
+  }
+}
+
+fn expect_buttons_clear(tab: BrowserTab, width: Int, height: Int) {
+  messages = tab.bounding_boxes(css(".mishap"))
+  buttons = tab.bounding_boxes(css(".desk button"))
+  expect messages.size == 2 and (messages + buttons).all(box => lies_within(box, width, height))
+  expect not messages.any(message => buttons.any(button => button.overlaps(message)))
+
+  // The desk stays put as the board scrolls, so each row has to come clear of it.
+  for row in Topic.all {
+    tag = css("#tag-ned-{row.name}")
+    tab.focus(tag)
+    expect not tab.bounding_box(tag).overlaps(tab.bounding_box(css(".desk")))
+  }
 }

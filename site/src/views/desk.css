@@ -15,19 +15,23 @@
 .notepad {
   display: flex;
   flex: 1;
+  flex-wrap: wrap;
+  align-content: center;
   align-items: center;
   justify-content: space-between;
-  gap: 12px;
+  gap: 2px 12px;
   min-height: 68px;
   padding: 4px 12px 4px 38px;
   border-radius: 2px;
   outline: none;
   background: linear-gradient(90deg, transparent 24px, #e39a94 0 26px, transparent 0) var(--paper);
 }
+.notepad > div { flex: 1 }
 h2 { margin: 0; font-size: 1.2rem; font-weight: 700; line-height: 1.2 }
 p { margin: 0; line-height: 1.2 }
 .solves { color: var(--good) }
 .short { color: var(--string) }
+.mishap { flex-basis: 100%; color: var(--string); font-weight: 700 }
 
 .notes { margin: 0; padding: 0; font: 700 .92rem/1.3 var(--typewriter); list-style: none }
 .notes li { margin: 0; animation: type-out .9s steps(40) }

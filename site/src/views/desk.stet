@@ -11,6 +11,7 @@ import ./news { morning_news }
 pub view Desk() {
   <footer class="desk">
     <div class="notepad" role="status" tabindex="-1">
+      for mishap in game.mishaps { <p class="mishap">{mishap.words}</p> }
       if game.agency.is_over() {
         <div>
           <h2>"The season is over"</h2><p>"Everyone has gone to the fête, including the guilty."</p>
