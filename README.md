@@ -66,7 +66,8 @@ The rest:
   fits in an outing and in the days left, and a test compares it with real moves (finishing.stet).
 - With fewer than five cases solved, the verdict is never one of the top four. It's the odd-job one
   just when fewer than five are solved and the purse is at least 85% of the rival's (verdict.stet).
-- The ledger adds up to the purse. Each line's amount, date and words are only tested (accounts.stet).
+- The ledger adds up to the purse. It has one line for each payment, with that payment's day and
+  amount, and no others. The lines' words and order are only tested (accounts.stet).
 
 **Where the proofs stop.** A claim says nothing about a call that panics, and the one about replaying
 assumes that no move does. None covers the dealing, the browser's storage, which move a button

@@ -1,5 +1,5 @@
 import test_tabs { css, open_tab }
-import ./steps { buy, end_days, text }
+import ./steps { buy, buy_fitting, end_days, text }
 
 with test_tabs
 
@@ -74,4 +74,27 @@ test "a case that was proved on arrival lists the facts that were up by then" {
   expect facts.size == 2
   expect facts[0].starts_with("Major Bunting last bought")
   expect facts[1].starts_with("Miss Pym last bought")
+}
+
+test "the ledger dates each kind of line by its own day, however late" {
+  set_time_limit(120s)
+  tab = open_tab("/")
+  end_days(tab, 2)
+  buy_fitting(tab, "Good teapot")
+  buy(tab, ["major-shopping"])
+  end_days(tab, 1)
+  buy(tab, ["baker-past"])
+  end_days(tab, 2)
+  tab.click("Records")
+  tab.click("Ledger")
+  expect tab.texts(css("tr:has(.in, .out)")) == [
+    "1 Life savings +£40",
+    "1 Found some spectacles, on the client's head +£3",
+    "2 Tailed a husband to the allotments +£3",
+    "3 Good teapot −£9",
+    "3 Major Bunting's shopping −£10",
+    "4 Mrs Crumb's past −£4",
+    "4 The Stolen Tuba +£16",
+    "5 Talked a cat out of a tree +£3",
+  ]
 }

@@ -7,6 +7,9 @@ pub data Entry { day: Int, item: Text, amount: Int }
 pub fn ledger(agency: Agency) -> List<Entry> {
   claim total(result) == agency.purse
 
+  // Each payment has one line, which bears its own day and amount, and there are no other lines.
+  claim is_permutation(figures(result), payments(agency))
+
   savings: List<Entry> = [Entry { day: 1, item: "Life savings", amount: starting_purse }]
   fittings = agency.purchases.map(purchase_entry)
   facts = agency.pins.values().map(fact_entry)
@@ -16,10 +19,25 @@ pub fn ledger(agency: Agency) -> List<Entry> {
   prove total(facts) == -agency.pins.values().sum(pin => pin.paid)
   prove total(fees) == agency.closures.values().sum(closure => closure.case.fee)
   prove total(jobs) == agency.odd_job_days.size * odd_job_pay
-  (savings + fittings + facts + fees + jobs).sorted_by(entry => entry.day)
+  entries = savings + fittings + facts + fees + jobs
+  prove figures(entries) == payments(agency)
+  entries.sorted_by(entry => entry.day)
 }
 
 spec fn total(entries: [Entry]) -> Int { entries.sum(entry => entry.amount) }
+
+spec fn figures(entries: [Entry]) -> [(Int, Int)] {
+  entries.map(entry => (entry.day, entry.amount))
+}
+
+// The day and the amount of everything that has gone into the purse or out of it.
+spec fn payments(agency: Agency) -> [(Int, Int)] {
+  [(1, starting_purse)]
+    + agency.purchases.map(purchase => (purchase.day, -Int(purchase.fitting.cost)))
+    + agency.pins.values().map(pin => (pin.day, -pin.paid))
+    + agency.closures.values().map(closure => (closure.day, closure.case.fee))
+    + agency.odd_job_days.map(day => (day, odd_job_pay))
+}
 
 fn purchase_entry(purchase: Purchase) -> Entry {
   Entry { day: purchase.day, item: purchase.fitting.title, amount: -Int(purchase.fitting.cost) }
