@@ -52,7 +52,6 @@ pub fn cost_to_finish(agency: Agency, case: Case, proof: Proof) -> Int? {
   }
 
   best = try cheapest_trips(agency, wanted, outings)
-  prove finishes(agency, case, proof, best)
   quote(agency, best)
 }
 

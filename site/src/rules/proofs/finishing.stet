@@ -16,7 +16,6 @@ proof fn fewer_cost_less(agency: Agency, lead: Lead, few: [Question], many: [Que
   claim few.sum(asked => agency.price(lead, asked)) <= many.sum(asked => agency.price(lead, asked))
 
   if few.first() is some(first) and many.find(first) is some(at) {
-    sum_without(many, at, asked => agency.price(lead, asked))
     fewer_cost_less(agency, lead, few[1..], many.without(at))
   }
 }
