@@ -24,10 +24,10 @@ html, body { background: var(--wall); color: var(--ink) }
 
 /* A button that takes the focus is scrolled clear of the desk. */
 .board button { scroll-margin-bottom: 180px }
-main:has(.mishap) .board button { scroll-margin-bottom: 220px }
+.has-mishap .board button { scroll-margin-bottom: 220px }
 
 @media (max-width: 700px) {
-  main:has(.mishap) .board button { scroll-margin-bottom: 280px }
+  .has-mishap .board button { scroll-margin-bottom: 280px }
 }
 
 .topic-alibi { --topic: #2c5c8f }

@@ -5,7 +5,11 @@ import ./views/desk { Desk }
 import ./views/masthead { Masthead }
 
 view Page() {
-  <main class="light" on.keydown.escape={game.clear_picks()}>
+  <main
+    class="light"
+    class.has-mishap={not game.mishaps.is_empty()}
+    on.keydown.escape={game.clear_picks()}
+  >
     <Masthead/>
     <Board/>
     <Desk/>

@@ -18,9 +18,9 @@ live saved = storage.slot("game", SavedGame {}, on.outside_change: @picks.clear(
 // The questions that the player has picked for today's outing, and hasn't paid for yet.
 pub var picks = List<Question>()
 
-pub table Mishap | words: Str {
+pub table Mishap  | words: Str {
   unreadable_save | "Your saved game couldn't be read, so this is a new one."
-  dropped_click | "This game has moved on in another tab, so that click was ignored."
+  dropped_click   | "This game has moved on in another tab, so that click was ignored."
 }
 
 // What has gone wrong since this tab last made a move or started a season.
@@ -44,7 +44,8 @@ pub live has_begun = not @saved.value.moves.is_empty()
 pub live rival_agency = rival.play(@season)
 pub live rival_purses = purse_by_day(@rival_agency)
 
-// If another tab has moved on, the player hasn't seen the game that this would replace, so it stays.
+// If another tab has moved on, the player hasn't seen the game that this would replace, so it
+// stays.
 fn save(next: SavedGame) {
   seen = @saved.value
   is_accepted = @saved.change(latest => {

@@ -21,7 +21,7 @@
   justify-content: space-between;
   gap: 2px 12px;
   min-height: 68px;
-  padding: 4px 12px 4px 38px;
+  padding: 3px 12px 3px 38px;
   border-radius: 2px;
   outline: none;
   background: linear-gradient(90deg, transparent 24px, #e39a94 0 26px, transparent 0) var(--paper);
@@ -49,7 +49,7 @@ button { flex: none; height: 52px; padding: 0 22px; font-size: 1.15rem; font-wei
 
 @media (max-width: 700px) {
   .desk { flex-wrap: wrap; gap: 6px; margin: 0 -4px; padding: 6px }
-  .notepad { flex-basis: 100%; min-height: 76px; padding: 4px 10px; background: var(--paper); font-size: .88rem }
+  .notepad { flex-basis: 100%; min-height: 76px; padding: 3px 10px; background: var(--paper); font-size: .88rem }
   h2 { font-size: 1rem }
   .notes { font: .88rem/1.15 var(--font-sans) }
   button { height: 44px; padding: 0 12px; font-size: 1rem }
