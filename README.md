@@ -10,7 +10,7 @@ all come down to the same six people. You have £40 and fourteen days to out-ear
 - **Watch the clock.** A proof's figure is the least that buys its missing facts in the outings left by
   its deadline, with the fittings that you own now. Today's counts only if you haven't been out, and your
   purse and picks don't matter. If there's no way, it fades and says "Too late". Its facts are still
-  for sale, and the case stays open until its deadline.
+  for sale and keep their string, and the case stays open until its deadline.
 - **Buy what's widely useful.** A tag's badge counts the clients who need it for a proof that isn't too
   late, and its flames hint at future ones. Fittings, such as a bicycle or a good teapot, help too.
 - **Solve at least five.** With fewer, any verdict better than "Detective means well" becomes "Odd-job
@@ -33,6 +33,12 @@ It's written in Stet, whose pages are experimental, and it has only been tried i
     stet run --watch    # serves the page
     stet test           # runs the tests
     stet prove          # proves the claims
+
+## A question for the owner
+
+**Should a folder repeat the notepad's messages?** On a phone, an open folder covers the notepad. So when
+a stale tab drops the purchase of a fitting, the message shows only once Fittings is closed, and a second
+press of Buy goes through and clears it unseen.
 
 ## The rules it keeps
 
@@ -62,8 +68,9 @@ The rest:
 - A planned outing uses the cheapest lead that covers the picks, is quoted at what it will cost, and
   promises only open cases that it would prove. That it names all of them is only tested (outing.stet).
 - A proof that has a price can be finished in time for exactly that much, and for no less, with the
-  fittings that are owned. One that's too late can't be. The claims have their own account of what
-  fits in an outing and in the days left, and a test compares it with real moves (finishing.stet).
+  fittings that are owned and leaving the purse aside. One that's too late can't be. The claims have
+  their own account of what fits in an outing and in the days left. That it agrees with real moves is
+  only tested (finishing.stet).
 - With fewer than five cases solved, the verdict is never one of the top four. It's the odd-job one
   just when fewer than five are solved and the purse is at least 85% of the rival's (verdict.stet).
 - The ledger adds up to the purse. It has one line for each payment, with that payment's day and
@@ -83,6 +90,7 @@ These are **only tested**:
 
 - A number always deals the same season. A save is a number and a list of moves, so a change to the
   deal would change games that are under way. One checksum holds all 9,999 to their first release.
+- The rival plays as it always has. A checksum holds its purse on every night of 300 seasons.
 - A season's cases overlap, have three proofs each, and fit on the board.
 - Each row of the table of words reads differently, and is about the right topic.
 - Picking tags, the prices and badges on tags, the hints, the party line, the rival, and which
@@ -92,6 +100,7 @@ These are **only tested**:
 - Saving: the stored text, a damaged or edited save, full storage and a second tab. A tab that has
   missed another's move can't play or start a season. It catches up and says so. Browsers have no lock
   on their storage, so if two tabs save within a few milliseconds, one move may be lost.
+- When the notepad's two messages come and go, and that they hide no button in three sizes of window.
 - What the page shows, including its figures, its chart and where each string ends. Three whole
   seasons are read back against a plain tally.
 
