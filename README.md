@@ -14,10 +14,37 @@ all come down to the same six people. You have £40 and fourteen days to out-ear
 - **Buy what's widely useful.** A tag's badge counts the clients who need it for a proof that isn't too
   late, and its flames hint at future ones. Fittings, such as a bicycle or a good teapot, help too.
 - **Solve at least five.** With fewer, any verdict better than "Detective means well" becomes "Odd-job
-  firm also does detection". The rival has a few bad seasons, such as 220 and 3802, in which odd jobs
-  alone match or beat its purse.
+  firm also does detection".
+
+On a narrow screen, a line above the cases counts those that are open, due tonight and ready to close.
+A case is in every count that fits it. String passes behind pinned facts, even when it's lit.
+
+## The mole
+
+One villager is selling your notes to Snoop & Daughter. The season's number fixes who, whoever the
+culprits are.
+
+- **Tip-offs.** Closing a case, by hand or overnight, earns its tip-off, and a cold case gives none. A
+  tip-off has a topic and the caption of a card that isn't the mole's, which you may not have bought. All
+  twenty differ, and each innocent villager has four. The notepad counts today's and quotes the latest.
+  Until you close a case or go out, it does that for yesterday's.
+- **Work it out.** The folder "The mole" has each topic's tip-offs in the order that you earned them,
+  beside your pinned facts on that topic. It never matches them up.
+- **Pencil notes.** Press a portrait, on the board or in that folder, to cross it off or to undo that. It's
+  free and restricts nothing. It's a move, so it's saved, and can't be made after the season.
+- **Accuse.** Choose a villager in the folder, and confirm. It needs five cases solved and £30, and uses no
+  outing. You may accuse once a day, never the same villager twice, and not once the mole is caught or
+  the season is over. If several things are in the way, the folder gives the one that lasts longest.
+  The mole earns you £5 for each day left, counting today, and anyone else costs £30 in damages. Neither is
+  a case or a fee. The portrait is stamped, the ledger has a line, and the folder keeps what they said.
+- **The leak.** Each night that the mole is at large, the fourteenth included, adds £4 to the rival's purse
+  in the masthead, the chart, the Gazette and the verdict. A catch stops it from that night, and takes
+  nothing back. The rival never spends it. The Gazette names the mole, caught or not.
+
+## Saving
 
 The game is saved in the browser. A season's number always deals the same cases, so friends can compare.
+A game from before the mole carries on, with its mole, its closed cases' tip-offs and the leak since day 1.
 Starting a season clears the last one for good. The season's form warns of that once a move has been
 made, also after the fête. The Gazette's two buttons don't.
 
@@ -26,19 +53,15 @@ a new season is dropped because another tab has changed the game. Each message s
 next makes a move or starts a season, so both can be up at once. Neither is saved: a reload forgets a
 dropped click, and reports an unreadable save again if it's still there. That text is kept in storage as
 "game.unread" once it's saved over. A first visit says nothing, and nor does a tab that catches up
-without losing a click.
+without losing a click. An open folder repeats both messages, since it may cover the notepad.
+
+## Running it
 
 It's written in Stet, whose pages are experimental, and it has only been tried in Chromium.
 
     stet run --watch    # serves the page
     stet test           # runs the tests
     stet prove          # proves the claims
-
-## A question for the owner
-
-**Should a folder repeat the notepad's messages?** On a phone, an open folder covers the notepad. So when
-a stale tab drops the purchase of a fitting, the message shows only once Fittings is closed, and a second
-press of Buy goes through and clears it unseen.
 
 ## The rules it keeps
 
