@@ -1,6 +1,7 @@
 // Deals a season from its number. The same number always gives the same season.
 import random { Rng }
 import ./facts { Question, Truth, Villager, all_questions }
+import ./mole { Plot }
 import ./season { Case, Price, Proof, Season, last_day }
 import ./stories { Story, openers }
 
@@ -29,7 +30,8 @@ pub fn deal(number: SeasonNumber) -> Season {
     cases.push(deal_case(edit rng, hat, index, story))
   }
 
-  Season { truth, prices, cases }
+  // The plot is drawn last, so that games from before there was a mole keep their seasons.
+  Season { truth, prices, cases, plot: Plot(edit rng) }
 }
 
 // Saved games need the same numbers from every release of Stet. It promises that for `below` and

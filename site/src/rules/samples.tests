@@ -2,6 +2,7 @@
 import random
 import ./agency { Agency }
 import ./facts { Question, Truth, all_questions }
+import ./mole { Plot }
 import ./season { Case, Price, Season }
 
 // An alibi costs £5, a shed £6, a grudge £7, shopping £8 and a past £9.
@@ -43,5 +44,6 @@ pub const tuba = Case {
 pub fn sample_agency() -> Agency {
   var rng = random.new(1)
   prices = List<Price>.filled_by(30, index => 5 + Int(all_questions[index].topic))
-  Agency(Season { truth: Truth(edit rng), prices, cases: [marrows, trophies, tuba] })
+  truth = Truth(edit rng)
+  Agency(Season { truth, prices, cases: [marrows, trophies, tuba], plot: Plot(edit rng) })
 }
