@@ -1,5 +1,5 @@
 // The agency's books, worked out from what it has done.
-import ./agency { Agency, Closure, Pin, Purchase, odd_job_pay, starting_purse }
+import ./agency { Accusation, Agency, Closure, Pin, Purchase, odd_job_pay, starting_purse }
 import ./facts { Question }
 
 pub data Entry { day: Int, item: Text, amount: Int }
@@ -14,12 +14,14 @@ pub fn ledger(agency: Agency) -> List<Entry> {
   fittings = agency.purchases.map(purchase_entry)
   facts = agency.pins.values().map(fact_entry)
   fees = agency.closures.values().map(fee_entry)
+  accusations = agency.accusations.values().map(accusation_entry)
   jobs = agency.odd_job_days.map(odd_job_entry)
   prove total(fittings) == -agency.purchases.sum(purchase => Int(purchase.fitting.cost))
   prove total(facts) == -agency.pins.values().sum(pin => pin.paid)
   prove total(fees) == agency.closures.values().sum(closure => closure.case.fee)
+  prove total(accusations) == agency.accusations.values().sum(accusation => accusation.gain)
   prove total(jobs) == agency.odd_job_days.size * odd_job_pay
-  entries = savings + fittings + facts + fees + jobs
+  entries = savings + fittings + facts + fees + accusations + jobs
   prove figures(entries) == payments(agency)
   entries.sorted_by(entry => entry.day)
 }
@@ -36,6 +38,7 @@ spec fn payments(agency: Agency) -> [(Int, Int)] {
     + agency.purchases.map(purchase => (purchase.day, -Int(purchase.fitting.cost)))
     + agency.pins.values().map(pin => (pin.day, -pin.paid))
     + agency.closures.values().map(closure => (closure.day, closure.case.fee))
+    + agency.accusations.values().map(accusation => (accusation.day, accusation.gain))
     + agency.odd_job_days.map(day => (day, odd_job_pay))
 }
 
@@ -49,6 +52,15 @@ fn fact_entry(pin: Pin) -> Entry {
 
 fn fee_entry(closure: Closure) -> Entry {
   Entry { day: closure.day, item: closure.case.story.title, amount: closure.case.fee }
+}
+
+fn accusation_entry(accusation: Accusation) -> Entry {
+  words = if accusation.is_right { "Reward for unmasking" } else { "Damages to" }
+  Entry {
+    day: accusation.day,
+    item: "{words} {accusation.villager.title}",
+    amount: accusation.gain,
+  }
 }
 
 const odd_jobs: List<Text> = [

@@ -1,4 +1,4 @@
-import ./samples { neds_alibi, neds_shed, sample_agency, vicars_shed }
+import ./samples { after_opening, neds_alibi, neds_shed, sample_agency, vicars_shed }
 
 fn after_three_days() -> Agency {
   var agency = sample_agency()
@@ -26,4 +26,15 @@ test "only a case that was proved before it arrived was free" {
 test "the best buy is the fact that closed the most cases" {
   expect best_buy(after_three_days())?.fact.question == neds_shed
   expect best_buy(sample_agency()) is none
+}
+
+test "damages and the reward each have a line, on their own day" {
+  var agency = after_opening()
+  agency.accuse(:ned)
+  agency.end_day()
+  agency.accuse(:lady)
+  expect ledger(agency).reversed()[..2] == [
+    Entry { day: 5, item: "Reward for unmasking Lady Fitch", amount: 50 },
+    Entry { day: 4, item: "Damages to Old Ned", amount: -30 },
+  ]
 }

@@ -1,5 +1,5 @@
 // The agency's board and purse. Only this file can change them, so its claims hold for the page.
-import ./facts { Fact, Question, contradicts }
+import ./facts { Fact, Question, Villager, contradicts }
 import ./fittings { Fitting, discount }
 import ./leads { Lead }
 import ./season { Case, Proof, Season, last_day }
@@ -10,9 +10,16 @@ pub const starting_purse = 40
 // A day without an outing is spent on an odd job, so an agency with no money is never stuck.
 pub const odd_job_pay = 3
 
+pub const cases_to_accuse = 5
+pub const damages = 30
+pub const reward_per_day = 5
+
 pub data Pin { fact: Fact, lead: Lead, day: Int, paid: Int }
 pub data Purchase { fitting: Fitting, day: Int }
 pub data Closure { case: Case, proof: Proof, day: Int }
+
+// `gain` is the reward, or the damages as a loss.
+pub data Accusation { villager: Villager, day: Int, is_right: Bool, gain: Int }
 
 pub type Refusal =
   | season_over
@@ -25,6 +32,10 @@ pub type Refusal =
   | not_open
   | not_proved
   | already_owned
+  | mole_caught
+  | too_few_cases
+  | accused_today
+  | accused_before
 
 pub type Agency {
   pub readonly season: Season,
@@ -33,6 +44,7 @@ pub type Agency {
   pub readonly pins: Map<Question, Pin> = Map(),
   pub readonly closures: Map<Story, Closure> = Map(),
   pub readonly purchases: List<Purchase> = [],
+  pub readonly accusations: Map<Villager, Accusation> = Map(),
   pub readonly odd_job_days: List<Int> = [],
   pub readonly has_been_out: Bool = false,
 }
@@ -67,6 +79,7 @@ pub type Agency {
     == starting_purse
       + @odd_job_days.size * odd_job_pay
       + total_fees(@closures)
+      + total_gains(@accusations)
       - total_paid(@pins)
       - @purchases.sum(purchase => Int(purchase.fitting.cost))
   // However it was come by, no fact has cost more than its list price, and nobody is in debt.
@@ -86,13 +99,30 @@ pub type Agency {
     @odd_job_days.count(it => it == day)
       == if 1 <= day < @day and not went_out_on(@pins, day) { 1 } else { 0 }
   }
+  // Nobody is accused twice, since it's filed under their name. So the reward is paid at most once,
+  // and only for the real mole.
+  claim every villager, accusation in @accusations {
+    accusation.villager == villager
+      and accusation.is_right == (villager == @season.plot.mole)
+      and accusation.gain == if accusation.is_right { 5 * (15 - accusation.day) } else { -30 }
+  }
+  claim every villager, accusation in @accusations {
+    accusation.gain < 0 or villager == @season.plot.mole
+  }
+  // There's one accusation a day, and none after the mole is caught.
+  claim every first, a in @accusations {
+    every second, b in @accusations {
+      first == second or (a.day != b.day and (not a.is_right or b.day < a.day))
+    }
+  }
   // Nothing is dated in the future, or outside the season.
   claim 1 <= @day <= last_day + 1
   claim every _, pin in @pins { 1 <= pin.day <= min(@day, last_day) }
   claim every _, closure in @closures { closure.day <= @day }
   claim every purchase in @purchases { 1 <= purchase.day <= min(@day, last_day) }
-  // No move, even one that's added later, takes down a fact, reopens a case or turns back the
-  // calendar. That's what stops a second charge or a second fee.
+  claim every _, accusation in @accusations { 1 <= accusation.day <= min(@day, last_day) }
+  // No move, even one that's added later, takes down a fact, reopens a case, withdraws an
+  // accusation or turns back the calendar. That's what stops a second charge, fee or reward.
   claim every method { carries_on(old self, self) }
   claim every method {
     if old @day > last_day { identical(self, old self) }
@@ -103,6 +133,7 @@ pub spec fn carries_on(before: Agency, after: Agency) -> Bool {
     and after.day >= before.day
     and (every question, pin in before.pins { after.pins.get(question) == pin })
     and (every story, closure in before.closures { after.closures.get(story) == closure })
+    and (every villager, made in before.accusations { after.accusations.get(villager) == made })
 }
 
 spec fn went_out_on(pins: Map<Question, Pin>, day: Int) -> Bool {
@@ -119,9 +150,14 @@ spec fn total_fees(closures: Map<Story, Closure>) -> Int {
   closures.values().sum(closure => closure.case.fee)
 }
 
+spec fn total_gains(accusations: Map<Villager, Accusation>) -> Int {
+  accusations.values().sum(accusation => accusation.gain)
+}
+
 pub fn Agency.new(take season: Season) -> Agency {
   claim identical(result.season, season) and result.day == 1 and result.purse == 40
   claim result.pins.is_empty() and result.closures.is_empty() and result.purchases.is_empty()
+  claim result.accusations.is_empty()
 
   Agency { season }
 }
@@ -322,11 +358,68 @@ pub fn Agency.close(edit self, case: Case) {
   @purse += case.fee
 }
 
+// The day on which the mole was caught, if they have been.
+pub fn Agency.caught_on(self) -> Int? {
+  claim result == @accusations.get(@season.plot.mole)?.day
+
+  @accusations.values().first_where(accusation => accusation.is_right)?.day
+}
+
+pub fn Agency.reward(self) -> Int { reward_per_day * (last_day - @day + 1) }
+
+// This goes only by what the player has seen, so a refusal is no clue to who the mole is.
+spec fn may_accuse_someone(agency: Agency) -> Bool {
+  agency.day <= 14
+    and agency.closures.size >= 5
+    and agency.purse >= 30
+    and every _, made in agency.accusations { not made.is_right and made.day != agency.day }
+}
+
+pub spec fn may_accuse(agency: Agency, villager: Villager) -> Bool {
+  may_accuse_someone(agency) and not agency.accusations.has(villager)
+}
+
+// Why nobody at all can be accused just now.
+pub fn Agency.accusing_refusal(self) -> Refusal? {
+  claim (result is none) == may_accuse_someone(self)
+
+  if @caught_on() is not none { return :mole_caught }
+  if @is_over() { return :season_over }
+  if @closures.size < cases_to_accuse { return :too_few_cases }
+  if @accusations.any((_, accusation) => accusation.day == @day) { return :accused_today }
+  if @purse < damages { return :too_poor }
+  none
+}
+
+pub fn Agency.accuse(edit self, villager: Villager) {
+  claim succeeds == may_accuse(old self, villager)
+  claim if fails { identical(self, old self) }
+  claim if succeeds {
+    @purse - old @purse == if villager == @season.plot.mole { 5 * (15 - @day) } else { -30 }
+  }
+
+  claim if succeeds { @accusations.get(villager)?.day == @day }
+  claim every other: Villager {
+    other == villager or @accusations.get(other) == (old @accusations).get(other)
+  }
+
+  // It uses no outing, closes no case, and takes nothing off sale.
+  claim identical(self, Agency { ..old self, purse: @purse, accusations: @accusations })
+
+  if @accusing_refusal() is some(reason) { fail reason }
+  if @accusations.has(villager) { fail Refusal.accused_before }
+  is_right = villager == @season.plot.mole
+  gain = if is_right { @reward() } else { -damages }
+  @accusations[villager] = Accusation { villager, day: @day, is_right, gain }
+  @purse += gain
+}
+
 // Collects any fees that are waiting, and goes on to the next day.
 pub fn Agency.end_day(edit self) {
   claim if succeeds { @day == old @day + 1 } else { identical(self, old self) }
   claim succeeds == (old @day <= last_day)
   claim identical(@pins, old @pins) and identical(@purchases, old @purchases)
+  claim identical(@accusations, old @accusations)
   claim every story, closure in old @closures { @closures.get(story) == closure }
 
   claim every story, closure in @closures { (old @closures).has(story) or closure.day == old @day }

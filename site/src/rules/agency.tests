@@ -1,6 +1,7 @@
+import ./moves { replay }
 import ./samples {
-  bakers_past, majors_past, marrows, trophies, tuba, neds_alibi, neds_past, neds_shed,
-  sample_agency, vicars_past, vicars_shed,
+  after_opening, opening, bakers_past, majors_past, marrows, trophies, tuba, neds_alibi, neds_past,
+  neds_shed, sample_agency, vicars_past, vicars_shed,
 }
 
 test "an interview charges for each answer, and the answers stay up" {
@@ -125,4 +126,45 @@ test "the last pound can go on a fitting or on a fact" {
   }
 
   expect agency.purse == 0 and agency.owns(:bicycle) and agency.pins.size == 2
+}
+
+// Season 1's mole is Lady Fitch.
+
+test "an accusation needs five cases, and not an outing" {
+  var agency = replay(after_opening().season, opening()[..7])
+  expect agency.closures.size == 4 and agency.purse == 39 and agency.has_been_out
+  expect agency.accuse(each(Villager.all)) fails Refusal.too_few_cases
+}
+
+test "catching the mole pays £5 for each day left, counting today, and only once" {
+  (nights, reward) = each((0, 55), (1, 50), (10, 5))
+  var agency = after_opening()
+  for _ in 0..nights { agency.end_day() }
+  before = copy agency
+  agency.accuse(:lady)
+  expect agency.purse == before.purse + reward and agency.caught_on() == 4 + nights
+  expect agency.closures == before.closures and agency.has_been_out == before.has_been_out
+  expect agency.accuse(:lady) fails Refusal.mole_caught
+  agency.end_day()
+  for villager in Villager.all { expect agency.accuse(villager) fails Refusal.mole_caught }
+}
+
+test "a wrong accusation costs £30, once a day and once a villager, down to the last pound" {
+  var agency = after_opening()
+  agency.accuse(:ned)
+  expect agency.purse == 30 and agency.caught_on() is none
+  expect agency.accuse(:lady) fails Refusal.accused_today
+  agency.end_day()
+  expect agency.accuse(:ned) fails Refusal.accused_before
+  agency.accuse(:vicar)
+  expect agency.purse == 0
+  agency.end_day()
+  expect agency.purse == 21
+  expect agency.accuse(:lady) fails Refusal.too_poor
+}
+
+test "nobody can be accused at the fête" {
+  var agency = after_opening()
+  for _ in 4..=14 { agency.end_day() }
+  expect agency.accuse(each(Villager.all)) fails Refusal.season_over
 }

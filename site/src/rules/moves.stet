@@ -1,13 +1,19 @@
 // A game is its season and a list of moves. Replaying them is the only way to get an agency back.
 import json { Json }
-import ./agency { Agency, Refusal, carries_on, may_close, may_follow, may_install }
-import ./facts { Question }
+import ./agency { Agency, Refusal, carries_on, may_accuse, may_close, may_follow, may_install }
+import ./facts { Question, Villager }
 import ./fittings { Fitting }
 import ./leads { Lead }
 import ./season { Season }
 import ./stories { Story }
 
-pub type Move = follow(Lead, List<Question>) | close(Story) | install(Fitting) | end_day
+pub type Move =
+  | follow(Lead, List<Question>)
+  | close(Story)
+  | install(Fitting)
+  | end_day
+  | accuse(Villager)
+
 pub Move is Json
 
 spec fn is_lawful(agency: Agency, move: Move) -> Bool {
@@ -18,6 +24,7 @@ spec fn is_lawful(agency: Agency, move: Move) -> Bool {
     }
     :install(fitting) => may_install(agency, fitting)
     :end_day => not agency.is_over()
+    :accuse(villager) => may_accuse(agency, villager)
   }
 }
 
@@ -31,6 +38,7 @@ spec fn was_made(before: Agency, move: Move, after: Agency) -> Bool {
     :close(story) => after.closures.get(story) is some(closure) and gain == closure.case.fee
     :install(fitting) => after.owns(fitting) and gain + fitting.cost == 0
     :end_day => identical(after.pins, before.pins)
+    :accuse(villager) => after.accusations.get(villager) is some(made) and gain == made.gain
   }
 
   is_done and after.day == before.day + (if move is :end_day { 1 } else { 0 })
@@ -49,6 +57,7 @@ pub fn make_move(edit agency: Agency, move: Move) {
     }
     :install(fitting) => agency.install(fitting)
     :end_day => agency.end_day()
+    :accuse(villager) => agency.accuse(villager)
   }
 }
 

@@ -1,8 +1,10 @@
 // A small season for tests, whose figures are easy to work out by hand.
 import random
 import ./agency { Agency }
-import ./facts { Question, Truth, all_questions }
+import ./deal { deal }
+import ./facts { Question, Topic, Truth, Villager, all_questions }
 import ./mole { Plot }
+import ./moves { Move, replay }
 import ./season { Case, Price, Season }
 
 // An alibi costs £5, a shed £6, a grudge £7, shopping £8 and a past £9.
@@ -47,3 +49,23 @@ pub fn sample_agency() -> Agency {
   truth = Truth(edit rng)
   Agency(Season { truth, prices, cases: [marrows, trophies, tuba], plot: Plot(edit rng) })
 }
+
+fn visit(topic: Topic, villagers: [Villager]) -> Move {
+  :follow(:archive(topic), villagers.map(villager => Question { villager, topic }))
+}
+
+// This opening to season 1 ends on day 4, with five cases solved and £60.
+pub fn opening() -> List<Move> {
+  [
+    visit(:past, [:vicar, :baker]),
+    :end_day,
+    visit(:shopping, [:major, :lady]),
+    :end_day,
+    visit(:alibi, [:ned, :postmistress]),
+    :end_day,
+    visit(:grudge, [:vicar, :baker]),
+    :close(:maypole),
+  ]
+}
+
+pub fn after_opening() -> Agency { replay(deal(1), opening()) }
