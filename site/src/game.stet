@@ -6,6 +6,7 @@ import ./rules/agency { Refusal }
 import ./rules/deal { SeasonNumber, deal, season_after }
 import ./rules/facts { Question }
 import ./rules/fittings { Fitting }
+import ./rules/leak { with_leak }
 import ./rules/moves { Move, make_move, replay }
 import ./rules/outing { plan_outing, toggle }
 import ./rules/rival
@@ -41,8 +42,9 @@ pub live plan = plan_outing(@agency, @picks)
 pub live can_go_out = not @agency.has_been_out and not @agency.is_over()
 pub live has_begun = not @saved.value.moves.is_empty()
 
-pub live rival_agency = rival.play(@season)
-pub live rival_purses = purse_by_day(@rival_agency)
+live rival_earnings = purse_by_day(rival.play(@season))
+pub live rival_purses = with_leak(@rival_earnings, @agency)
+pub live rival_purse = @rival_purses[@agency.day - 1]
 
 // If another tab has moved on, the player hasn't seen the game that this would replace, so it
 // stays.

@@ -1,5 +1,5 @@
 import test_tabs { css, open_tab }
-import ./steps { buy, buy_fitting, end_days, open_save, text }
+import ./steps { buy, buy_fitting, end_days, open_save, saved_text, text }
 
 with test_tabs
 
@@ -11,9 +11,9 @@ test "a season of odd jobs makes a poor headline and a flat chart" {
   expect text(tab, ".figures dd") == "£82 | {text(tab, "#rival")} | 0 of 20 | 0"
   expect tab.count(css("#best-buy")) == 0
 
-  // The scale runs to £300 over 150 units, upward from 160.
+  // The scale runs to £400 over 150 units, upward from 160.
   points = tab.attribute(css(".yours"), "points") else ""
-  expect points.starts_with("44,140 80,139 116,137 ") and points.ends_with(" 548,119")
+  expect points.starts_with("44,145 80,144 116,143 ") and points.ends_with(" 548,130")
 
   tab.click("Close")
   expect tab.is_disabled("Old Ned's shed") and tab.count(css("#end-day")) == 0
@@ -38,10 +38,10 @@ test "facts that are bought in the first four days go on closing cases all seaso
   }
 
   end_days(tab, 10)
-  expect text(tab, ".figures dd") == "£{40 - 70 + 146 + 30} | £286 | 8 of 20 | 4"
+  expect text(tab, ".figures dd") == "£{40 - 70 + 146 + 30} | £342 | 8 of 20 | 4"
   expect text(tab, "#best-buy")
     == "Your best buy was Major Bunting's grudge, which cost £8 and helped to close 5 cases."
-  expect (tab.attribute(css(".theirs"), "points") else "").ends_with(" 548,17")
+  expect (tab.attribute(css(".theirs"), "points") else "").ends_with(" 548,32")
   expect tab.is_visible("Whoever was behind it all is still at large, and judging the jam.")
   tab.click("Try this season again")
   expect tab.count(css(".fact")) == 0 and tab.is_visible("Season 1")
@@ -81,12 +81,12 @@ test "the masthead has the rival's purse of this morning, all day and every day"
   set_time_limit(120s)
   tab = open_tab("/")
   buy(tab, ["ned-shed"])
-  for purse in [40, 45, 43, 57, 60, 89, 110, 120, 146, 175, 198, 211, 216, 283] {
-    expect text(tab, "#rival") == "£{purse}"
+  for nights, earned in [40, 45, 43, 57, 60, 89, 110, 120, 146, 175, 198, 211, 216, 283] {
+    expect text(tab, "#rival") == "£{earned + 4 * nights}"
     end_days(tab, 1)
   }
 
-  expect text(tab, "#rival") == "£286"
+  expect text(tab, "#rival") == "£342"
 }
 
 test "no fitting is on sale once the season is over" {
@@ -124,36 +124,63 @@ test "a fact or a fitting on the first day is enough for the warning" {
 
 test "a season of odd jobs isn't praised for a rival's bad luck" {
   set_time_limit(120s)
-  (number, rival) = each((3802, "£68"), (220, "£82"))
+  (number, rival) = each((3802, "£124"), (220, "£138"))
   tab = open_save(`{"moves":[],"season":` + "{number}" + `}`)
   end_days(tab, 14)
   expect text(tab, ".figures dd") == "£82 | {rival} | 0 of 20 | 0"
+  expect text(tab, "dialog h3").lower_ascii() == "detective means well"
+}
+
+test "a purse that nearly matches the rival's isn't praised with four cases solved" {
+  set_time_limit(120s)
+  tab = open_save(`{"season":3802,"moves":[]}`)
+  for (days, tags) in [
+    (1, ["major-alibi"][..]),
+    (1, ["vicar-past", "ned-past"][..]),
+    (6, ["lady-shed"][..]),
+    (5, ["ned-shed", "ned-shopping"][..]),
+  ] {
+    end_days(tab, days)
+    buy(tab, tags)
+  }
+
+  end_days(tab, 1)
+  expect text(tab, ".figures dd").starts_with("£122 | £124 | 4 of 20")
   expect text(tab, "dialog h3").lower_ascii() == "odd-job firm also does detection"
   expect text(tab, "dialog hgroup p")
     == "The village expects a detective to solve at least five cases."
 }
 
-test "a good purse earns its headline with five cases solved, and not with four" {
+// Season 220's rival earns £82 for itself, so without the leak both of its purses would be ahead.
+test "five cases earn a purse its headline, against the rival's purse with the leak in it" {
   set_time_limit(120s)
-  (tags, figures, headline) = each(
+  (number, tags, figures, headline) = each(
     (
+      220,
       "major-past vicar-grudge lady-shopping ned-past postmistress-alibi",
-      "£110 | £82 | 4 of 20",
-      "odd-job firm also does detection",
+      "£110 | £138 | 4 of 20",
+      "detective means well",
     ),
     (
+      220,
       "vicar-grudge lady-alibi postmistress-grudge lady-shopping major-past",
-      "£116 | £82 | 5 of 20",
-      "local genius baffles crime",
+      "£116 | £138 | 5 of 20",
+      "detective means well",
+    ),
+    (
+      3802,
+      "vicar-grudge major-alibi vicar-past lady-alibi major-shopping ned-shed",
+      "£119 | £124 | 5 of 20",
+      "sleuth pipped at the post",
     ),
   )
-  tab = open_save(`{"season":220,"moves":[]}`)
+  tab = open_save(saved_text(number, []))
   for tag in tags.words() {
     buy(tab, [tag])
     end_days(tab, 1)
   }
 
-  end_days(tab, 9)
+  end_days(tab, 14 - tags.words().list().size)
   expect text(tab, ".figures dd").starts_with(figures)
   expect text(tab, "dialog h3").lower_ascii() == headline
 }
@@ -162,7 +189,7 @@ test "the season's form warns before it clears a finished season" {
   set_time_limit(120s)
   tab = open_tab("/")
   end_days(tab, 14)
-  expect text(tab, ".figures dd") == "£82 | £286 | 0 of 20 | 0"
+  expect text(tab, ".figures dd") == "£82 | £342 | 0 of 20 | 0"
   tab.click("Close")
   tab.click("Season 1")
   expect tab.is_visible("Starting a season clears your board.")

@@ -3,7 +3,11 @@
 // Marrows, £14, days 1 to 3: the Major's grudge (£8) and Lady Fitch's shopping (£6), and two more.
 // Trophies, £17, days 1 to 3: the Reverend's past (£6) and Mrs Crumb's past (£6), and two more.
 // Tuba, £16, days 1 to 4: the Major's shopping (£12) and Mrs Crumb's past (£6), and two more.
+//
+// Its mole is Lady Fitch.
+import json
 import test_tabs { BrowserTab, css, open_blank_tab, wait }
+import ./rules/moves { Move }
 
 pub fn open_save(save: Str) -> BrowserTab {
   tab = open_blank_tab()
@@ -11,6 +15,14 @@ pub fn open_save(save: Str) -> BrowserTab {
   tab.visit("/")
   tab
 }
+
+pub fn saved_text(season: Int, moves: List<Move>) -> Text {
+  `{"season":` + "{season}" + `,"moves":` + json.encode(moves) + `}`
+}
+
+pub fn open_after(moves: List<Move>) -> BrowserTab { open_save(saved_text(1, moves)) }
+
+pub fn nights(count: Int) -> List<Move> { List.filled(count, Move.end_day) }
 
 pub fn text(tab: BrowserTab, selector: Str) -> Text { tab.texts(css(selector)).join(" | ") }
 

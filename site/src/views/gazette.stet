@@ -1,10 +1,13 @@
 // The front page that sums up a season.
 import ../game
 import ../rules/accounts { best_buy, purse_by_day, times_used, was_free }
+import ../rules/leak { leaked_by }
 import ../rules/rival
+import ../rules/season { last_day }
 import ../rules/verdict { rank }
 import ./case_file { Ending }
 import ./folder { Folder }
+import ./portrait { Portrait }
 import ./purse_chart { PurseChart }
 
 // The paper opens by itself when the season ends.
@@ -18,12 +21,13 @@ pub view Gazette() {
 }
 
 view FrontPage() {
-  live verdict = rank(game.agency.purse, game.rival_agency.purse, game.agency.closures.size)
+  live verdict = rank(game.agency.purse, game.rival_purse, game.agency.closures.size)
 
   <hgroup><h3>{@verdict.headline}</h3><p>{@verdict.remark}</p></hgroup>
   <Figures/>
   <PurseChart yours={purse_by_day(game.agency)} theirs={game.rival_purses}/>
   <div class="stories">
+    <MoleStory/>
     if game.agency.closures.get(:mastermind) is some(closure) {
       <Ending case={closure.case}/>
     } else {
@@ -49,10 +53,27 @@ view Figures() {
 
   <dl class="figures">
     <div><dt>"Your purse"</dt><dd>"£{game.agency.purse}"</dd></div>
-    <div><dt>{rival.name}</dt><dd>"£{game.rival_agency.purse}"</dd></div>
+    <div><dt>{rival.name}</dt><dd>"£{game.rival_purse}"</dd></div>
     <div>
       <dt>"Cases solved"</dt><dd>"{game.agency.closures.size} of {game.season.cases.size}"</dd>
     </div>
     <div><dt>"Proved on arrival"</dt><dd>"{@free}"</dd></div>
   </dl>
+}
+
+view MoleStory() {
+  live mole = game.season.plot.mole
+
+  <div id="mole-story">
+    <Portrait villager={@mole}/>
+    <p>
+      <strong>{@mole.title}</strong>
+      if game.agency.caught_on() is some(day) {
+        " was the mole, and you caught them on day {day}."
+      } else {
+        " was the mole, and got away."
+      }
+      " Your notes earned {rival.name} £{leaked_by(game.agency, last_day)}."
+    </p>
+  </div>
 }

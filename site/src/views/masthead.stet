@@ -18,7 +18,7 @@ pub view Masthead() {
         tabindex="0"
         data-tip="Your rivals have the same cases. This was their purse this morning."
       >
-        <dt>{rival.name}</dt><dd id="rival">"£{game.rival_purses[game.agency.day - 1]}"</dd>
+        <dt>{rival.name}</dt><dd id="rival">"£{game.rival_purse}"</dd>
       </div>
     </dl>
     <Menu/>
