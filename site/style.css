@@ -17,6 +17,7 @@
   --manila: #efd9a3;
   --brass: #ecc568;
   --string: #b9161c;
+  --pencil: #24467a;
   --good: #22633c;
 }
 

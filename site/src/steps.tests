@@ -39,6 +39,32 @@ pub fn end_days(tab: BrowserTab, count: Int) {
   }
 }
 
+// Plays season 1 to the morning of day 4.
+pub fn play_three_days(tab: BrowserTab) {
+  for tags in [
+    ["vicar-past", "baker-past"],
+    ["major-shopping", "lady-shopping"],
+    ["ned-alibi", "postmistress-alibi"],
+  ] {
+    buy(tab, tags)
+    end_days(tab, 1)
+  }
+}
+
+// Plays the same moves as `opening` in rules/samples.tests.
+pub fn play_opening(tab: BrowserTab) {
+  play_three_days(tab)
+  buy(tab, ["vicar-grudge", "baker-grudge"])
+  tab.click(css("#case-maypole .collect"))
+}
+
+pub fn tip_offs(tab: BrowserTab) -> List<Text> {
+  tab.click("The mole")
+  lines = tab.texts(css(".tip-offs li:not(.nothing)"))
+  tab.click("Close")
+  lines
+}
+
 pub fn buy_fitting(tab: BrowserTab, title: Str) {
   tab.click("Fittings")
   tab.click(css("dialog button[aria-label^='{title}:']"))

@@ -2,6 +2,7 @@
 import ./facts { Fact, Question, Villager, contradicts }
 import ./fittings { Fitting, discount }
 import ./leads { Lead }
+import ./mole { TipOff, clears }
 import ./season { Case, Proof, Season, last_day }
 import ./stories { Story }
 
@@ -356,6 +357,15 @@ pub fn Agency.close(edit self, case: Case) {
   proof = @finished_proof(case) else fail Refusal.not_proved
   @closures[case.story] = Closure { case, proof, day: @day }
   @purse += case.fee
+}
+
+// One for each closed case, in the order that they were earned. Sorting them could hint at whose
+// the cards are.
+pub fn Agency.tip_offs(self) -> List<TipOff> {
+  claim result == @closures.values().map(closure => @season.tip_off(closure.case))
+  claim every tip_off in result { not clears(@season.truth, tip_off, @season.plot.mole) }
+
+  @closures.values().map(closure => @season.tip_off(closure.case))
 }
 
 // The day on which the mole was caught, if they have been.

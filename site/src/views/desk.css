@@ -31,6 +31,7 @@ h2 { margin: 0; font-size: 1.2rem; font-weight: 700; line-height: 1.2 }
 p { margin: 0; line-height: 1.2 }
 .solves { color: var(--good) }
 .short { color: var(--string) }
+.tip-off-news { color: var(--pencil); font-style: italic; line-height: 1.2 }
 .mishap { flex-basis: 100%; color: var(--string); font-weight: 700 }
 
 .notes { margin: 0; padding: 0; font: 700 .92rem/1.3 var(--typewriter); list-style: none }

@@ -6,7 +6,7 @@ import ../rules/outing { Outing }
 import ../rules/season { last_day }
 import ./findings { sentence }
 import ./gazette { Gazette }
-import ./news { morning_news }
+import ./news { morning_news, tip_off_news }
 
 pub view Desk() {
   <footer class="desk">
@@ -15,9 +15,10 @@ pub view Desk() {
       if game.agency.is_over() {
         <div>
           <h2>"The season is over"</h2><p>"Everyone has gone to the fête, including the guilty."</p>
+          <TipOffNews/>
         </div>
       } else if game.agency.has_been_out {
-        <Notes/>
+        <div><Notes/><TipOffNews/></div>
       } else if game.plan is some(outing) {
         <Plan outing={outing}/>
       } else {
@@ -37,6 +38,7 @@ view Prompt() {
     if @news.is_empty() or game.agency.pins.is_empty() {
       <p>"Choose from one column to interview a villager, or from one row to visit an archive."</p>
     }
+    <TipOffNews/>
   </div>
 }
 
@@ -51,6 +53,7 @@ view Plan(outing: Outing) {
       if not outing.solves.is_empty() { <strong class="solves">"That proves {@solved}. "</strong> }
       if @shortfall > 0 { <strong class="short">"You're £{@shortfall} short."</strong> }
     </p>
+    <TipOffNews/>
   </div>
   <button class="primary" id="pay" disabled={@shortfall > 0} on.click={game.go_out()}>
     "Pay £{outing.cost}"
@@ -64,6 +67,10 @@ view Notes() {
       <li>{sentence(pin.fact)}</li>
     }
   </ul>
+}
+
+view TipOffNews() {
+  if tip_off_news(game.agency) is some(news) { <div class="tip-off-news">{news}</div> }
 }
 
 view EndDay() {

@@ -1,7 +1,8 @@
 // The words and the picture for each fact.
 import icons { Drawing }
 import ../rules/agency { Agency }
-import ../rules/facts { Fact, Topic }
+import ../rules/facts { Answer, Fact, Topic }
+import ../rules/mole { TipOff }
 
 // There are six rows for each topic, in the order of the topics. A sentence follows a villager's
 // name.
@@ -38,7 +39,9 @@ pub table Finding | icon: Drawing        | caption: Str              | sentence:
   forger          | icons.palette        | "Forged doilies"          | "came here after serving six months for forging doilies."
 }
 
-pub fn finding(fact: Fact) -> Finding { Finding.all[Int(fact.question.topic) * 6 + fact.answer] }
+fn row(topic: Topic, answer: Answer) -> Finding { Finding.all[Int(topic) * 6 + answer] }
+
+pub fn finding(fact: Fact) -> Finding { row(fact.question.topic, fact.answer) }
 
 // This carries "no fact contradicts another" from the answers' numbers to the rows above.
 pub proof fn no_finding_is_up_twice(agency: Agency) {
@@ -48,6 +51,10 @@ pub proof fn no_finding_is_up_twice(agency: Agency) {
 }
 
 pub fn sentence(fact: Fact) -> Text { "{fact.question.villager.title} {finding(fact).sentence}" }
+
+pub fn tip_off_words(tip_off: TipOff) -> Text {
+  "{tip_off.topic.title}: it isn't the one with “{row(tip_off.topic, tip_off.answer).caption}”."
+}
 
 pub table topic_icon(topic: Topic) -> Drawing {
   :alibi    => icons.clock

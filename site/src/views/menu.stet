@@ -3,11 +3,13 @@ import icons { Drawing, Icon }
 import ../game
 import ./advice { Advice }
 import ./folder { Folder }
+import ./mole_file { MoleFile }
 import ./office { Office }
 import ./records { Records }
 import ./season_picker { SeasonPicker }
 
 table Drawer | title: Str    | icon: Drawing {
+  mole       | "The mole"    | icons.user_search
   office     | "Fittings"    | icons.bike
   records    | "Records"     | icons.book_open
   advice     | "How to play" | icons.lightbulb
@@ -28,6 +30,7 @@ pub view Menu() {
   if @opened is some(drawer) {
     <Folder title={drawer.title} on.close={@opened = none}>
       match drawer {
+        :mole => <MoleFile/>
         :office => <Office/>
         :records => <Records/>
         :advice => <Advice/>
