@@ -4,7 +4,7 @@ import storage
 import ./rules/accounts { purse_by_day }
 import ./rules/agency { Refusal }
 import ./rules/deal { SeasonNumber, deal, season_after }
-import ./rules/facts { Question }
+import ./rules/facts { Question, Villager }
 import ./rules/fittings { Fitting }
 import ./rules/leak { with_leak }
 import ./rules/moves { Move, make_move, replay }
@@ -86,6 +86,8 @@ pub fn go_out() {
 pub fn close(story: Story) { play(:close(story)) }
 
 pub fn install(fitting: Fitting) { play(:install(fitting)) }
+
+pub fn pencil(villager: Villager) { play(:pencil(villager)) }
 
 // Night lasts a moment, so that a double click doesn't throw a day away.
 pub action end_day() {

@@ -41,7 +41,7 @@ test "a stale tab says that its click was ignored, until the next one counts" {
 }
 
 // Every click that changes the saved game.
-type Click = pay | collect | fitting | night | season_form | try_again | next_season
+type Click = pay | collect | fitting | pencil | night | season_form | try_again | next_season
 
 fn make(tab: BrowserTab, click: Click) {
   match click {
@@ -54,6 +54,7 @@ fn make(tab: BrowserTab, click: Click) {
       // A tab that has just caught up with the fête has the Gazette open as well.
       for _ in 0..tab.count(css("dialog")) { tab.press("escape") }
     }
+    :pencil => tab.click("Cross off Old Ned")
     :night => end_days(tab, 1)
     :season_form => {
       tab.click(css("nav > :last-child"))

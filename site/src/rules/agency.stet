@@ -46,6 +46,7 @@ pub type Agency {
   pub readonly closures: Map<Story, Closure> = Map(),
   pub readonly purchases: List<Purchase> = [],
   pub readonly accusations: Map<Villager, Accusation> = Map(),
+  pub readonly crossed_off: Set<Villager> = Set(),
   pub readonly odd_job_days: List<Int> = [],
   pub readonly has_been_out: Bool = false,
 }
@@ -158,7 +159,7 @@ spec fn total_gains(accusations: Map<Villager, Accusation>) -> Int {
 pub fn Agency.new(take season: Season) -> Agency {
   claim identical(result.season, season) and result.day == 1 and result.purse == 40
   claim result.pins.is_empty() and result.closures.is_empty() and result.purchases.is_empty()
-  claim result.accusations.is_empty()
+  claim result.accusations.is_empty() and result.crossed_off.is_empty()
 
   Agency { season }
 }
@@ -424,12 +425,29 @@ pub fn Agency.accuse(edit self, villager: Villager) {
   @purse += gain
 }
 
+// Crosses a villager off, or rubs the cross out. No rule reads these notes.
+pub fn Agency.pencil(edit self, villager: Villager) {
+  claim succeeds == (old @day <= 14)
+  claim every other: Villager {
+    (@crossed_off.has(other) != (old @crossed_off).has(other)) == (succeeds and other == villager)
+  }
+
+  claim identical(self, Agency { ..old self, crossed_off: @crossed_off })
+
+  if @is_over() { fail Refusal.season_over }
+  if @crossed_off.has(villager) {
+    _ = @crossed_off.swap_remove(villager)
+  } else {
+    @crossed_off.add(villager)
+  }
+}
+
 // Collects any fees that are waiting, and goes on to the next day.
 pub fn Agency.end_day(edit self) {
   claim if succeeds { @day == old @day + 1 } else { identical(self, old self) }
   claim succeeds == (old @day <= last_day)
   claim identical(@pins, old @pins) and identical(@purchases, old @purchases)
-  claim identical(@accusations, old @accusations)
+  claim identical(@accusations, old @accusations) and identical(@crossed_off, old @crossed_off)
   claim every story, closure in old @closures { @closures.get(story) == closure }
 
   claim every story, closure in @closures { (old @closures).has(story) or closure.day == old @day }

@@ -13,6 +13,7 @@ pub type Move =
   | install(Fitting)
   | end_day
   | accuse(Villager)
+  | pencil(Villager)
 
 pub Move is Json
 
@@ -23,7 +24,7 @@ spec fn is_lawful(agency: Agency, move: Move) -> Bool {
       case.story == story and may_close(agency, case)
     }
     :install(fitting) => may_install(agency, fitting)
-    :end_day => not agency.is_over()
+    :end_day | :pencil(_) => not agency.is_over()
     :accuse(villager) => may_accuse(agency, villager)
   }
 }
@@ -39,6 +40,7 @@ spec fn was_made(before: Agency, move: Move, after: Agency) -> Bool {
     :install(fitting) => after.owns(fitting) and gain + fitting.cost == 0
     :end_day => identical(after.pins, before.pins)
     :accuse(villager) => after.accusations.get(villager) is some(made) and gain == made.gain
+    :pencil(villager) => gain == 0 and after.crossed_off.has(villager) != before.crossed_off.has(villager)
   }
 
   is_done and after.day == before.day + (if move is :end_day { 1 } else { 0 })
@@ -58,6 +60,7 @@ pub fn make_move(edit agency: Agency, move: Move) {
     :install(fitting) => agency.install(fitting)
     :end_day => agency.end_day()
     :accuse(villager) => agency.accuse(villager)
+    :pencil(villager) => agency.pencil(villager)
   }
 }
 

@@ -51,9 +51,8 @@ figure {
   box-shadow: 1px 3px 5px #3a1d0880;
 }
 .suspect:nth-child(odd) figure { rotate: 2.5deg }
-figure > :global(svg) { width: 100%; height: 100% }
 figcaption { margin: 0; color: var(--ink); font-size: .82em; font-weight: 700; line-height: 1.6; text-align: center; white-space: nowrap }
-.guilt { position: absolute; right: -.5em; bottom: 1.8em; padding: 0 .35em; rotate: -10deg; background: var(--string); color: #fff; font-size: .8em; font-weight: 700; white-space: nowrap }
+.guilt { position: absolute; right: -.5em; bottom: 1.8em; padding: 0 .35em; rotate: -10deg; background: var(--string); color: #fff; font-size: .8em; font-weight: 700; white-space: nowrap; pointer-events: none }
 
 /* A case's pin is in its corner nearest the middle, so that no string crosses its words. */
 .cases { display: contents }

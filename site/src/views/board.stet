@@ -9,7 +9,7 @@ import ./case_file { CaseFile }
 import ./fact_card { FactPlace }
 import ./findings { topic_icon }
 import ./layout { case_in_place }
-import ./portrait { Portrait }
+import ./photo { Photo }
 import ./red_string { RedString }
 import ./spotlight
 
@@ -59,7 +59,7 @@ view Mugshot(villager: Villager) {
 
   <div class="suspect" id="suspect-{villager.name}">
     <figure data-tip={villager.role}>
-      <Portrait villager={villager}/>
+      <Photo villager={villager}/>
       <figcaption>{villager.title}</figcaption>
       if @guilt > 0 { <span class="guilt">"Did it ×{@guilt}"</span> }
     </figure>

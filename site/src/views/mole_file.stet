@@ -3,15 +3,26 @@ import icons { Icon }
 import ../game
 import ../rules/facts { Fact, Question, Topic, Villager }
 import ./findings { finding, tip_off_words, topic_icon }
+import ./photo { Photo }
 import ./portrait { Portrait }
 
 pub view MoleFile() {
+  <ul class="lineup" aria-label="Suspects">
+    for villager in Villager.all { <Suspect villager={villager}/> }
+  </ul>
   <p id="tip-off-count">
-    "You have {game.agency.tip_offs().size.with_noun("tip-off", "tip-offs")}. Each case that you close earns one."
+    "You have {game.agency.tip_offs().size.with_noun("tip-off", "tip-offs")}. "
+    "Each case that you close earns one. Press a portrait to cross it off in pencil."
   </p>
   <div>
     for topic in Topic.all { <Evidence topic={topic}/> }
   </div>
+}
+
+view Suspect(villager: Villager) {
+  <li id="lineup-{villager.name}">
+    <figure><Photo villager={villager}/><figcaption>{villager.title}</figcaption></figure>
+  </li>
 }
 
 // Matching the tip-offs to the facts is the puzzle, so neither list depends on the other.
