@@ -87,6 +87,8 @@ pub fn close(story: Story) { play(:close(story)) }
 
 pub fn install(fitting: Fitting) { play(:install(fitting)) }
 
+pub fn accuse(villager: Villager) { play(:accuse(villager)) }
+
 pub fn pencil(villager: Villager) { play(:pencil(villager)) }
 
 // Night lasts a moment, so that a double click doesn't throw a day away.

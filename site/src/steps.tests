@@ -7,6 +7,7 @@
 // Its mole is Lady Fitch.
 import json
 import test_tabs { BrowserTab, css, open_blank_tab, wait }
+import ./rules/facts { Villager }
 import ./rules/moves { Move }
 
 pub fn open_save(save: Str) -> BrowserTab {
@@ -56,6 +57,13 @@ pub fn play_opening(tab: BrowserTab) {
   play_three_days(tab)
   buy(tab, ["vicar-grudge", "baker-grudge"])
   tab.click(css("#case-maypole .collect"))
+}
+
+pub fn accuse(tab: BrowserTab, villager: Villager) {
+  tab.click("The mole")
+  tab.click("Accuse {villager.title}")
+  tab.click("Yes, accuse {villager.title}")
+  tab.click("Close")
 }
 
 pub fn tip_offs(tab: BrowserTab) -> List<Text> {

@@ -11,7 +11,7 @@ pub const starting_purse = 40
 // A day without an outing is spent on an odd job, so an agency with no money is never stuck.
 pub const odd_job_pay = 3
 
-pub const cases_to_accuse = 5
+const cases_to_accuse = 5
 pub const damages = 30
 pub const reward_per_day = 5
 

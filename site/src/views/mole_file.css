@@ -3,10 +3,6 @@ p { margin: 0 }
 ul { margin: 0; padding: 0; list-style: none }
 li { margin: 0; line-height: 1.15 }
 
-.lineup { display: grid; grid-template-columns: repeat(6, minmax(0, 1fr)); gap: 12px; margin: 8px 0 10px }
-figure { display: grid; grid-template-rows: 5.2em auto; margin: 0; padding: .3em .3em 0; background: #fff; box-shadow: 0 1px 3px #0006 }
-figcaption { margin: 0; color: var(--ink); font-size: .82em; font-weight: 700; line-height: 1.6; text-align: center }
-
 .evidence { display: grid; grid-template-columns: 1fr 1fr; align-items: start; gap: 6px 14px; padding: 8px 0; border-top: 1px dashed #0004 }
 h3 { display: flex; grid-column: 1 / -1; align-items: center; gap: 6px; margin: 0; color: var(--topic); font: 700 1.1rem var(--typewriter) }
 .tip-offs { display: grid; gap: 6px; color: var(--pencil); font-size: .95rem; font-style: italic }
@@ -17,12 +13,6 @@ h3 { display: flex; grid-column: 1 / -1; align-items: center; gap: 6px; margin: 
 .known > :global(svg) { flex: none; width: 30px; height: 30px }
 .known p { font-size: .82rem; line-height: 1.1 }
 small { display: block; color: var(--faded-ink); font-size: .75rem; line-height: 1.1 }
-
-@media (max-width: 700px) {
-  .lineup { gap: 3px; font-size: 12px }
-  figure { grid-template-rows: 4em 2.2em; padding: 2px 2px 0 }
-  figcaption { align-content: center; line-height: 1 }
-}
 
 @media (max-width: 560px) {
   .evidence { grid-template-columns: 1fr }

@@ -2,14 +2,12 @@
 import icons { Icon }
 import ../game
 import ../rules/facts { Fact, Question, Topic, Villager }
+import ./accusing { Accusing }
 import ./findings { finding, tip_off_words, topic_icon }
-import ./photo { Photo }
 import ./portrait { Portrait }
 
 pub view MoleFile() {
-  <ul class="lineup" aria-label="Suspects">
-    for villager in Villager.all { <Suspect villager={villager}/> }
-  </ul>
+  <Accusing/>
   <p id="tip-off-count">
     "You have {game.agency.tip_offs().size.with_noun("tip-off", "tip-offs")}. "
     "Each case that you close earns one. Press a portrait to cross it off in pencil."
@@ -17,12 +15,6 @@ pub view MoleFile() {
   <div>
     for topic in Topic.all { <Evidence topic={topic}/> }
   </div>
-}
-
-view Suspect(villager: Villager) {
-  <li id="lineup-{villager.name}">
-    <figure><Photo villager={villager}/><figcaption>{villager.title}</figcaption></figure>
-  </li>
 }
 
 // Matching the tip-offs to the facts is the puzzle, so neither list depends on the other.

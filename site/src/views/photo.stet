@@ -1,4 +1,4 @@
-// A suspect's photograph, which the player can cross off in pencil.
+// A suspect's photograph, which the player can cross off in pencil. An accusation stamps it.
 import ../game
 import ../rules/facts { Villager }
 import ./portrait { Portrait }
@@ -21,5 +21,10 @@ pub view Photo(villager: Villager) {
         </svg>
       }
     </button>
+    if game.agency.accusations.get(villager) is some(accusation) {
+      <span class="outcome-stamp" class.caught={accusation.is_right}>
+        if accusation.is_right { "The mole" } else { "Innocent" }
+      </span>
+    }
   </div>
 }
