@@ -6,6 +6,5 @@ hgroup p { margin: 2px 0 0; font-style: italic }
 dd { margin: 0; font-size: 1.7rem; font-weight: 700; line-height: 1.1 }
 .stories { display: grid; grid-template-columns: repeat(auto-fit, minmax(16rem, 1fr)); align-items: center; gap: 10px 24px }
 .stories p { margin: 0; line-height: 1.2 }
-#mole-story { display: flex; align-items: center; gap: .75em; padding: 0 .3em }
-#mole-story > :global(svg) { flex: none; width: 5em; height: 5em; border: .25em solid #fff; rotate: 3deg; box-shadow: 1px 2px 4px #0006 }
+#mole-story { grid-column: 1 / -1 }
 footer { display: flex; flex-wrap: wrap; justify-content: end; gap: 8px }

@@ -7,7 +7,6 @@ import ../rules/season { last_day }
 import ../rules/verdict { rank }
 import ./case_file { Ending }
 import ./folder { Folder }
-import ./portrait { Portrait }
 import ./purse_chart { PurseChart }
 
 // The paper opens by itself when the season ends.
@@ -62,18 +61,13 @@ view Figures() {
 }
 
 view MoleStory() {
-  live mole = game.season.plot.mole
-
-  <div id="mole-story">
-    <Portrait villager={@mole}/>
-    <p>
-      <strong>{@mole.title}</strong>
-      if game.agency.caught_on() is some(day) {
-        " was the mole, and you caught them on day {day}."
-      } else {
-        " was the mole, and got away."
-      }
-      " Your notes earned {rival.name} £{leaked_by(game.agency, last_day)}."
-    </p>
-  </div>
+  <p id="mole-story">
+    <strong>{game.season.plot.mole.title}</strong>
+    if game.agency.caught_on() is some(day) {
+      " was the mole, and you caught them on day {day}."
+    } else {
+      " was the mole, and got away."
+    }
+    " Your notes earned {rival.name} £{leaked_by(game.agency, last_day)}."
+  </p>
 }
