@@ -122,6 +122,21 @@ test "the notes for beginners give way to cases, and can be read again" {
   expect tab.count(css(".note")) == 3
 }
 
+test "how to play explains the mole, with its figures" {
+  tab = open_tab("/")
+  tab.click("How to play")
+  for words in [
+    "make £4 from it each night",
+    "Each case that you close earns a tip-off",
+    "cross it off in pencil",
+    "five cases solved and £30 in the purse",
+    "£5 for each day left",
+    "£30 in damages",
+  ] {
+    expect tab.has_text(css("dialog"), words)
+  }
+}
+
 test "the page fits a phone, a tablet and a small laptop" {
   set_time_limit(120s)
   tab = open_tab("/")

@@ -79,7 +79,8 @@ const hint = "Choose from one column to interview a villager, or from one row to
 
 test "the first morning has the news and the hint, and the hint goes once a fact is bought" {
   tab = open_tab("/")
-  expect tab.texts(css(".notepad p")) == ["3 new clients have called.", hint]
+  expect tab.texts(css(".notepad p"))
+    == ["3 new clients have called. A mole is selling your notes to Snoop & Daughter.", hint]
   buy(tab, ["ned-shed"])
   end_days(tab, 1)
   expect tab.texts(css(".notepad p")) == ["2 new clients have called."]

@@ -5,3 +5,6 @@ h3 { margin: 0; font-size: 1.2em; font-style: italic; font-weight: 700; text-ali
 .flame :global(svg) { fill: #f7a531 }
 .advice { display: grid; gap: 10px }
 .advice h3 { text-align: start }
+.mole-advice { display: grid; gap: 8px }
+.mole-advice h3 { text-align: start }
+.mole-advice p { margin: 0 }

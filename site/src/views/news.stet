@@ -1,5 +1,6 @@
 // What has changed since yesterday, in a few sentences.
 import ../rules/agency { Agency }
+import ../rules/rival
 import ../rules/season { Case }
 import ./findings { tip_off_words }
 
@@ -21,6 +22,7 @@ pub fn morning_news(agency: Agency) -> Text {
     news.push("{new.size.with_noun("new client has", "new clients have")} called.")
   }
 
+  if agency.day == 1 { news.push("A mole is selling your notes to {rival.name}.") }
   if not proved.is_empty() { news.push("The board already proves {titles(proved)}.") }
   news.join(" ")
 }
