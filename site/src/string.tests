@@ -60,3 +60,22 @@ test "string ends on the right pins" {
   expect are_tied(tab, "#place-ned-alibi", "#case-bells +")
   expect not are_tied(tab, "#place-baker-past", "#case-marrows +")
 }
+
+const string_styles: [u8] = embed "views/red_string.css"
+const card_styles: [u8] = embed "views/fact_card.css"
+
+fn layers(styles: Str) -> List<Int> {
+  styles.split_text("z-index: ").list()[1..].filter_map(rest => rest[..1].to_int())
+}
+
+// String takes no pointer events, and a test can't see pixels, so this has to read the style
+// sheets.
+test "a pinned fact is in front of all the string, lit or not" {
+  string = layers(string_styles.utf8_lossy())
+  cards = card_styles.utf8_lossy()
+    .split_text("\n.fact")
+    .list()[1..]
+    .flat_map(rule => layers(rule.cut('}').0))
+  expect string.size == 2 and cards.size == 2
+  expect cards.all(card => string.all(strand => card > strand))
+}

@@ -2,7 +2,7 @@
 .place:nth-child(3n) { --tilt: 2deg }
 .place:nth-child(4n) { --tilt: -3deg }
 .place:nth-child(5n) { --tilt: 1deg }
-.pin { left: 50%; top: 12% }
+.pin { z-index: 6; left: 50%; top: 12% }
 .tag + .pin { --pin: #b98d2c; font-size: .75em }
 
 .fact, .tag {
@@ -23,7 +23,9 @@
   transition: scale .15s, rotate .15s, background-color .15s;
 }
 
+/* A fact is in front of all the string, lit or not, so that it can be read. */
 .fact {
+  z-index: 5;
   inset: 7% 5% 3%;
   padding: .5em .15em .1em;
   border-radius: 1px;
@@ -34,7 +36,7 @@
 }
 .fact > :global(svg) { width: 1.9em; height: 1.9em; color: var(--topic); stroke-width: 1.7 }
 .fact span { font-size: .88em; font-weight: 700; line-height: 1.05 }
-.fact:hover, .fact:focus { z-index: 5; scale: 1.06 }
+.fact:hover, .fact:focus { z-index: 6; scale: 1.06 }
 
 .tag {
   z-index: 3;
