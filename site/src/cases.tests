@@ -103,3 +103,23 @@ test "every morning has the hint beside its news, until the season's first fact 
   tab.click("Try this season again")
   expect tab.is_visible(hint)
 }
+
+test "a phone counts the cases that are open, due tonight and ready to close" {
+  set_time_limit(120s)
+  tab = open_tab("/")
+  expect text(tab, ".caseload li") == ""
+  tab.resize(320, 568)
+  expect text(tab, ".caseload li") == "3 open | 0 due tonight | 0 ready to close"
+  end_days(tab, 2)
+  expect text(tab, ".caseload li") == "6 open | 2 due tonight | 0 ready to close"
+
+  // The trophies are then due tonight as well as ready.
+  buy(tab, ["vicar-past", "baker-past"])
+  expect text(tab, ".caseload li") == "6 open | 2 due tonight | 1 ready to close"
+  tab.click("Name the culprit, collect £17")
+  expect text(tab, ".caseload li") == "5 open | 1 due tonight | 0 ready to close"
+  expect tab.bounding_boxes(css(".caseload li"))
+    .all(box => box.x >= 0.0 and box.x + box.width <= 320.0)
+  end_days(tab, 12)
+  expect text(tab, ".caseload li") == "0 open | 0 due tonight | 0 ready to close"
+}

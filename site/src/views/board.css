@@ -61,10 +61,16 @@ figcaption { margin: 0; color: var(--ink); font-size: .82em; font-weight: 700; l
 .case-place .pin { left: 93%; top: 8%; font-size: 1.15em }
 .case-place:nth-child(even) .pin { left: 7% }
 
+.caseload { display: none; justify-content: center; gap: .4em; margin: .4em 0 0; padding: 0; list-style: none }
+.caseload li { margin: 0; padding: .1em .5em; background: var(--paper); box-shadow: 1px 2px 4px #3a1d0880; font-size: .9em; font-weight: 700; line-height: 1.3; white-space: nowrap }
+.caseload .due { background: var(--string); color: #fff }
+.caseload .ready { background: var(--good); color: #fff }
+
 @media (max-width: 999px) {
-  .board { grid-template: auto auto / minmax(0, 1fr); border-width: 4px; font-size: 15px }
-  .village { grid-area: 2 / 1; min-height: 41em; margin: 0 .5em .6em 0; font-size: clamp(10px, 1.9vw, 15px) }
-  .cases { display: grid; grid-area: 1 / 1; grid-auto-columns: 21em; grid-auto-flow: column; padding-block: .2em; overflow-x: auto }
+  .board { grid-template: min-content auto auto / minmax(0, 1fr); border-width: 4px; font-size: 15px }
+  .caseload { display: flex; grid-area: 1 / 1 }
+  .village { grid-area: 3 / 1; min-height: 41em; margin: 0 .5em .6em 0; font-size: clamp(10px, 1.9vw, 15px) }
+  .cases { display: grid; grid-area: 2 / 1; grid-auto-columns: 21em; grid-auto-flow: column; padding-block: .2em; overflow-x: auto }
   .case-place.old { order: 1 }
 }
 

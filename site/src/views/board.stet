@@ -24,10 +24,24 @@ pub view Board() {
       }
       <RedString/>
     </section>
+    <Caseload/>
     <section class="cases" aria-label="Cases">
       for place in 0..places { <CasePlace place={place}/> }
     </section>
   </div>
+}
+
+// A narrow screen has room for only one or two of the cases at a time.
+view Caseload() {
+  live open = game.agency.open_cases()
+  live due = @open.count(case => case.deadline == game.agency.day)
+  live ready = @open.count(case => game.agency.can_close(case))
+
+  <ul class="caseload" aria-label="How the cases stand">
+    <li>"{@open.size} open"</li>
+    <li class.due={@due > 0}>"{@due} due tonight"</li>
+    <li class.ready={@ready > 0}>"{@ready} ready to close"</li>
+  </ul>
 }
 
 view CasePlace(place: Int) {
