@@ -171,3 +171,45 @@ fn expect_buttons_clear(tab: BrowserTab, width: Int, height: Int) {
     expect not tab.bounding_box(tag).overlaps(tab.bounding_box(css(".desk")))
   }
 }
+
+fn in_folder(tab: BrowserTab) -> List<Text> { tab.texts(css("dialog [role=alert] p")) }
+
+test "on a phone, Fittings says that a purchase was ignored, until the next one counts" {
+  set_time_limit(120s)
+  tab = open_tab("/")
+  tab.resize(390, 800)
+  tab.click("Fittings")
+  expect in_folder(tab).is_empty()
+  tab.store(:local, "game", save_of(1, [neds_shed]), is_heard: false)
+  tab.click("Bicycle: buy for £5")
+  expect text(tab, "#purse") == "£35" and tab.count(css(".owned")) == 0
+  expect in_folder(tab) == [moved_on]
+  tab.click("Bicycle: buy for £5")
+  expect text(tab, "#purse") == "£30" and in_folder(tab).is_empty()
+}
+
+test "every folder repeats both messages" {
+  set_time_limit(120s)
+  tab = open_save("oops")
+  tab.store(:local, "game", save_of(1, nights(14)), is_heard: false)
+  end_days(tab, 1)
+  expect text(tab, "dialog h2") == "The Much Meddling Gazette"
+  expect in_folder(tab) == [unreadable, moved_on]
+  for position in 1..=tab.count(css("nav button")) {
+    tab.click("Close")
+    tab.click(css("nav > :nth-child({position})"))
+    expect in_folder(tab) == [unreadable, moved_on]
+  }
+}
+
+test "a folder's message is in view when the folder is scrolled to its end" {
+  set_time_limit(120s)
+  tab = open_tab("/")
+  tab.resize(320, 400)
+  tab.click("Fittings")
+  tab.store(:local, "game", save_of(1, [neds_shed]), is_heard: false)
+  tab.click("Party line: buy for £3")
+  (folder, message) = (tab.bounding_box(css("dialog")), tab.bounding_box(css(".mishaps")))
+  expect not tab.bounding_box("Close").overlaps(folder)
+  expect folder.y <= message.y and message.y + message.height <= folder.y + folder.height
+}

@@ -6,6 +6,10 @@
 header { display: flex; flex-wrap: nowrap; align-items: center; justify-content: space-between }
 h2 { margin: 0; font: 700 1.4rem var(--typewriter) }
 
+/* The click that was dropped may have been far down a folder that scrolls. */
+.mishaps { position: sticky; z-index: 1; top: 0; padding: 4px 8px; border: 1px solid var(--string); background: #fffdf6 }
+.mishaps p { margin: 0; color: var(--string); font-weight: 700; line-height: 1.2 }
+
 @media (max-width: 560px) {
   .folder { padding: 14px }
   h2 { font-size: 1.15rem }

@@ -1,6 +1,7 @@
 // A dialog with a title and a way out.
 import icons { Icon }
 import widgets/dialog
+import ../game
 
 pub view Folder(title: Str, on.close, children: view()) {
   <dialog.Dialog class="folder" aria-label={title} on.close={on.close()}>
@@ -10,6 +11,12 @@ pub view Folder(title: Str, on.close, children: view()) {
         <Icon name={icons.x}/>
       </button>
     </header>
+    // A folder may be covering the notepad, so it repeats the notepad's messages.
+    if not game.mishaps.is_empty() {
+      <div class="mishaps" role="alert">
+        for mishap in game.mishaps { <p>{mishap.words}</p> }
+      </div>
+    }
     children()
   </dialog.Dialog>
 }
