@@ -27,8 +27,13 @@ html, body { background: var(--wall); color: var(--ink) }
 .board button { scroll-margin-bottom: 180px }
 .has-mishap .board button { scroll-margin-bottom: 220px }
 
+@media (max-width: 999px) {
+  .board button { scroll-margin-bottom: 230px }
+  .has-mishap .board button { scroll-margin-bottom: 270px }
+}
+
 @media (max-width: 700px) {
-  .has-mishap .board button { scroll-margin-bottom: 280px }
+  .has-mishap .board button { scroll-margin-bottom: 300px }
 }
 
 .topic-alibi { --topic: #2c5c8f }

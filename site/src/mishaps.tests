@@ -1,7 +1,9 @@
 // The notepad owns up when a save or a click is dropped.
 import test_tabs { BoundingBox, BrowserTab, css, open_tab, wait }
-import ./rules/facts { Topic }
-import ./steps { buy, end_days, open_save, text }
+import ./rules/facts { Question, Topic, Villager }
+import ./rules/moves { Move }
+import ./rules/samples { opening }
+import ./steps { buy, end_days, open_save, saved_text, text }
 
 with test_tabs
 
@@ -158,15 +160,38 @@ test "the messages hide no button, on a phone or a laptop" {
   }
 }
 
+test "nor do they with three facts' notes and the news of a tip-off" {
+  set_time_limit(5m)
+  (width, height) = each((320, 568), (740, 360))
+  sheds = [Villager.major, :lady, :ned].map(villager => Question { villager, topic: :shed })
+  day_5: List<Move> = [
+    :end_day,
+    :install(:bicycle),
+    :follow(:archive(:shed), sheds),
+    :close(:scones),
+  ]
+  tab = open_save("oops")
+  tab.resize(width, height)
+  tab.store(:local, "game", saved_text(1, opening() + day_5), is_heard: false)
+  end_days(tab, 1)
+  expect tab.count(css(".notes li, .tip-off-news")) == 4
+  expect_buttons_clear(tab, width, height)
+  tab.click("Cross off Old Ned")
+  expect_rows_clear(tab)
+}
+
 fn expect_buttons_clear(tab: BrowserTab, width: Int, height: Int) {
   messages = tab.bounding_boxes(css(".mishap"))
   buttons = tab.bounding_boxes(css(".desk button"))
   expect messages.size == 2 and (messages + buttons).all(box => lies_within(box, width, height))
   expect not messages.any(message => buttons.any(button => button.overlaps(message)))
+  expect_rows_clear(tab)
+}
 
-  // The desk stays put as the board scrolls, so each row has to come clear of it.
+// The desk stays put as the board scrolls, so each row has to come clear of it.
+fn expect_rows_clear(tab: BrowserTab) {
   for row in Topic.all {
-    tag = css("#tag-ned-{row.name}")
+    tag = css("#place-ned-{row.name} button")
     tab.focus(tag)
     expect not tab.bounding_box(tag).overlaps(tab.bounding_box(css(".desk")))
   }
