@@ -363,7 +363,11 @@ pub fn Agency.close(edit self, case: Case) {
 // One for each closed case, in the order that they were earned. Sorting them could hint at whose
 // the cards are.
 pub fn Agency.tip_offs(self) -> List<TipOff> {
-  claim result == @closures.values().map(closure => @season.tip_off(closure.case))
+  claim result.size == @closures.size
+  claim every case in @season.cases {
+    result.has(@season.tip_off(case)) == @closures.has(case.story)
+  }
+
   claim every tip_off in result { not clears(@season.truth, tip_off, @season.plot.mole) }
 
   @closures.values().map(closure => @season.tip_off(closure.case))
