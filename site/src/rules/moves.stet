@@ -40,7 +40,8 @@ spec fn was_made(before: Agency, move: Move, after: Agency) -> Bool {
     :install(fitting) => after.owns(fitting) and gain + fitting.cost == 0
     :end_day => identical(after.pins, before.pins)
     :accuse(villager) => after.accusations.get(villager) is some(made) and gain == made.gain
-    :pencil(villager) => gain == 0 and after.crossed_off.has(villager) != before.crossed_off.has(villager)
+    :pencil(villager) =>
+      gain == 0 and after.crossed_off.has(villager) != before.crossed_off.has(villager)
   }
 
   is_done and after.day == before.day + (if move is :end_day { 1 } else { 0 })

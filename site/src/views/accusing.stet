@@ -32,7 +32,9 @@ pub view Accusing() {
       </li>
     }
   </ul>
-  // Focusing this would scroll a short window, and could bring "Yes" under a finger that taps twice.
+
+  // Focusing this would scroll a short window, and could bring "Yes" under a finger that taps
+  // twice.
   <div id="accusing" role="status" tabindex="-1">
     if game.agency.accusing_refusal() is some(reason) {
       <p class="why-not">{why_not(reason)}</p>
@@ -63,7 +65,8 @@ fn why_not(reason: Refusal) -> Text {
   match reason {
     :mole_caught => "The mole is caught, so nobody else can be accused."
     :season_over => "The season is over, so nobody can be accused."
-    :too_few_cases => "You need five cases solved to accuse anyone, and have {game.agency.closures.size}."
+    :too_few_cases =>
+      "You need five cases solved to accuse anyone, and have {game.agency.closures.size}."
     :accused_today => "You can accuse only once a day."
     :too_poor => "You need £{damages} in the purse to accuse anyone, and have £{game.agency.purse}."
     else => panic("that's no reason to refuse every accusation")
@@ -75,7 +78,10 @@ view Outcome(accusation: Accusation) {
 
   <div class="outcome" class.caught={accusation.is_right}>
     if accusation.is_right {
-      <p><strong>"{@name} is the mole."</strong> " You got £{accusation.gain} on day {accusation.day}."</p>
+      <p>
+        <strong>"{@name} is the mole."</strong>
+        " You got £{accusation.gain} on day {accusation.day}."
+      </p>
       <p class="reply">"“{confession(accusation.villager)}”"</p>
     } else {
       <p>

@@ -1,4 +1,5 @@
-// The string itself. Lit strands are drawn a second time, above the price tags but behind the facts.
+// The string itself. Lit strands are drawn a second time, above the price tags but behind the
+// facts.
 import ./layout { height, width }
 import ./spotlight
 import ./strands { Strand }
