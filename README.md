@@ -34,7 +34,7 @@ culprits are.
   free and restricts nothing. It's a move, so it's saved, and can't be made after the season.
 - **Accuse.** Choose a villager in the folder, and confirm. It needs five cases solved and £30, and uses no
   outing. You may accuse once a day, never the same villager twice, and not once the mole is caught or
-  the season is over. If several things are in the way, the folder gives the one that lasts longest.
+  the season is over. The folder says what's in the way, or the first thing if there are several.
   The mole earns you £5 for each day left, counting today, and anyone else costs £30 in damages. Neither is
   a case or a fee. The portrait is stamped, the ledger has a line, and the folder keeps what they said.
 - **The leak.** Each night that the mole is at large, the fourteenth included, adds £4 to the rival's purse
@@ -45,6 +45,7 @@ culprits are.
 
 The game is saved in the browser. A season's number always deals the same cases, so friends can compare.
 A game from before the mole carries on, with its mole, its closed cases' tip-offs and the leak since day 1.
+The page from before the mole can't read a save that has an accusation or a pencil note.
 Starting a season clears the last one for good. The season's form warns of that once a move has been
 made, also after the fête. The Gazette's two buttons don't.
 
@@ -84,6 +85,20 @@ The board and the purse (agency.stet):
 - An odd job pays £3, once for each day that ends with no outing, and for no other day.
 - Nothing is accepted after day 14, and the purse is never below zero.
 
+The mole (season.stet, agency.stet and leak.stet):
+
+- No tip-off clears the mole, and no two of a season's are the same. With all twenty and the whole board,
+  every other villager is cleared. That a tip-off is worded with its own card's caption is only tested.
+- You hold the tip-offs of the cases that you've closed, and no others.
+- An accusation is accepted just when five cases are solved, the purse has £30, the season isn't over, the
+  mole isn't caught, and it's the first of that day and the first of that villager. So a refusal doesn't
+  depend on who the mole is, or on a pencil note.
+- The real mole pays £5 for each day left, counting today, and anyone else costs £30. The reward is paid
+  at most once. An accusation is never withdrawn, and changes nothing else but the purse.
+- A pencil note crosses off one villager or undoes that, and changes nothing else.
+- The rival's purse on each night is what it earned, and £4 for each night so far on which the mole was
+  still at large. That the masthead, the chart and the verdict use that figure is only tested.
+
 The rest:
 
 - A move is made just when those rules allow it, and one that's refused changes nothing. Replaying a
@@ -108,17 +123,23 @@ These are **checked at run time** as a season is dealt, and the proofs rely on t
 
 - No proof is empty. A case has a proof, a fee, dates within the season, and a story of its own.
 - Prices are from £5 to £12, and each topic has an answer for every villager.
+- There are twenty different cards for the tip-offs: four of each innocent villager's, and none of the mole's.
 
 These are **only tested**:
 
 - A number always deals the same season. A save is a number and a list of moves, so a change to the
-  deal would change games that are under way. One checksum holds all 9,999 to their first release.
-- The rival plays as it always has. A checksum holds its purse on every night of 300 seasons.
+  deal would change games that are under way. One checksum holds all 9,999 to their first release,
+  and another holds their moles and tip-offs.
+- Each villager is the mole about equally often, whoever the culprits are.
+- The page gives nothing away. With each villager as the mole, the folder's whole text is read back, and the
+  board and the records are searched for the words of unbought cards. Someone who reads the page's code, or
+  replays a season, can of course find out.
+- The rival plays as it always has. A checksum holds its own earnings on every night of 300 seasons.
 - A season's cases overlap, have three proofs each, and fit on the board.
 - Each row of the table of words reads differently, and is about the right topic.
 - Picking tags, the prices and badges on tags, the hints, the party line, the rival, and which
   verdict a purse earns.
-- Pressing a button once too often, by key or by finger, doesn't clear a game.
+- Pressing a button once too often, by key or by finger, doesn't clear a game or accuse anyone.
 - The keyboard can light the string of a fact or an open case, and read what any tooltip says.
 - Saving: the stored text, a damaged or edited save, full storage and a second tab. A tab that has
   missed another's move can't play or start a season. It catches up and says so. Browsers have no lock
@@ -127,7 +148,8 @@ These are **only tested**:
 - What the page shows, including its figures, its chart and where each string ends. Three whole
   seasons are read back against a plain tally.
 
-That the comic sentences agree with each other has only been checked by reading them.
+That the comic sentences agree with each other has only been checked by reading them. That string stays
+off the facts was checked in pictures, and a test compares the layers in the style sheets.
 
 ## The code
 
@@ -139,5 +161,7 @@ that might seem to fit:
 
 - toasts would cover a case, so news goes on the notepad, where it also lasts through a reload.
 - zoomable isn't needed, since the board rearranges itself to fit a phone.
-- menus would hide four buttons that fit in plain view.
+- menus would hide five buttons that fit in plain view.
+- dialog's `confirm` would go on quoting a reward after another tab had ended the day, so an accusation is
+  confirmed inside the folder.
 - shortcuts would have just one key to list, which is Escape, to put your picks back.
