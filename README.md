@@ -19,10 +19,34 @@ all come down to the same six people. You have £40 and fourteen days to out-ear
 On a narrow screen, a line above the cases counts those that are open, due tonight and ready to close.
 A case is in every count that fits it. String passes behind pinned facts, even when it's lit.
 
+## A question for the owner
+
+Should a cold case quote a fact that you haven't bought, while the mole is still at large? That would
+say whose card it is for nothing, and so answer tip-offs. It breaks the rule that the page gives nothing
+away, which is under "The mole". So for now the rule wins, and the write-up only names such a fact.
+
+## Cold cases
+
+The Casebook has the solved cases, and then the cold ones under "Gone cold", which isn't there until one
+has. A case is cold just when its deadline has passed and you haven't closed it. So it appears the next
+morning, or at the fête. The latest deadline comes first, and ties go by title, A to Z.
+
+- **A write-up** has the title, the client, the fee lost, the day due, the culprit's portrait and the
+  ending. It pays nothing, pins up nothing and earns nothing, and adds to neither Solved nor "Did it".
+- **The nearest proof** follows, with its facts in the case's own order. It's the one that had the fewest
+  missing when the deadline passed, or the first listed in a tie. Each fact that wasn't up by then is
+  marked "Missed". Nothing that you buy later changes the proof or the marks.
+- **An unbought fact is only named,** as in "Major Bunting's grudge is still for sale", until you buy it,
+  catch the mole or reach the fête. Then it's written out like the others.
+
+If its case wasn't closed, the Gazette says that The Hidden Mastermind is still at large, whatever became
+of the mole.
+
 ## The mole
 
 One villager is selling your notes to Snoop & Daughter. The season's number fixes who, whoever the
-culprits are.
+culprits are. Until you catch them or the season ends, the page must give away nothing more about who it
+is, or whose an unbought card is, than your facts, tip-offs and wrong accusations do.
 
 - **Tip-offs.** Closing a case, by hand or overnight, earns its tip-off, and a cold case gives none. A
   tip-off has a topic and the caption of a card that isn't the mole's, which you may not have bought. All
@@ -44,6 +68,7 @@ culprits are.
 ## Saving
 
 The game is saved in the browser. A season's number always deals the same cases, so friends can compare.
+Cold cases are worked out from the moves, so an older save has its write-ups too.
 A game from before the mole carries on, with its mole, its closed cases' tip-offs and the leak since day 1.
 The page from before the mole can't read a save that has an accusation or a pencil note.
 Starting a season clears the last one for good. The season's form warns of that once a move has been
