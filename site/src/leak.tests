@@ -36,3 +36,11 @@ test "the chart has the leak on each night until the catch" {
   points = List.filled_by(15, night => "{44 + 36 * night},{160 - purses[night] * 150 / 400}")
   expect tab.attribute(css(".theirs"), "points") == points.join(" ")
 }
+
+test "under the news of a caught mole, it's the mastermind who is still at large" {
+  tab = open_after(opening() + [Move.accuse(:lady)] + nights(11))
+  expect tab.texts(css(".stories > p"))[..2] == [
+    "Lady Fitch was the mole, and you caught them on day 4. Your notes earned Snoop & Daughter £12.",
+    "The Hidden Mastermind is still at large, and judging the jam.",
+  ]
+}

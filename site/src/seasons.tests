@@ -42,7 +42,7 @@ test "facts that are bought in the first four days go on closing cases all seaso
   expect text(tab, "#best-buy")
     == "Your best buy was Major Bunting's grudge, which cost £8 and helped to close 5 cases."
   expect (tab.attribute(css(".theirs"), "points") else "").ends_with(" 548,32")
-  expect tab.is_visible("Whoever was behind it all is still at large, and judging the jam.")
+  expect tab.is_visible("The Hidden Mastermind is still at large, and judging the jam.")
   tab.click("Try this season again")
   expect tab.count(css(".fact")) == 0 and tab.is_visible("Season 1")
 }

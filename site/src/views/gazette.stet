@@ -30,7 +30,7 @@ view FrontPage() {
     if game.agency.closures.get(:mastermind) is some(closure) {
       <Ending case={closure.case}/>
     } else {
-      <p>"Whoever was behind it all is still at large, and judging the jam."</p>
+      <p>"The Hidden Mastermind is still at large, and judging the jam."</p>
     }
     if best_buy(game.agency) is some(pin) {
       uses = times_used(game.agency, pin.fact.question).with_noun("case", "cases")
