@@ -1,0 +1,57 @@
+// The cases that went cold, and how near each came. All of it is read off the agency's dated pins,
+// so nothing more is saved, and a write-up can't change the game.
+import ./agency { Agency }
+import ./facts { Question }
+import ./season { Case, Proof }
+
+// The latest deadline comes first, and ties go by title.
+pub fn cold_cases(agency: Agency) -> List<Case> {
+  claim is_permutation(
+    result,
+    agency.season.cases.filter(
+      case => agency.day > case.deadline and not agency.closures.has(case.story)
+    ),
+  )
+
+  claim every index in 1..result.size { may_precede(result[index - 1], result[index]) }
+
+  agency.season.cases
+    .filter(case => case.deadline < agency.day and not agency.closures.has(case.story))
+    .sorted_by(case => (-case.deadline, case.story.title))
+}
+
+spec fn may_precede(first: Case, second: Case) -> Bool {
+  first.deadline > second.deadline
+    or (first.deadline == second.deadline and first.story.title <= second.story.title)
+}
+
+spec fn was_in_time(agency: Agency, case: Case, question: Question) -> Bool {
+  agency.pins.get(question) is some(pin) and pin.day <= case.deadline
+}
+
+spec fn shortfall(agency: Agency, case: Case, proof: Proof) -> Int {
+  proof.count(question => not was_in_time(agency, case, question))
+}
+
+pub fn was_missed(agency: Agency, case: Case, question: Question) -> Bool {
+  claim result == not was_in_time(agency, case, question)
+
+  pin = agency.pins.get(question) else return true
+  pin.day > case.deadline
+}
+
+pub fn nearest_proof(agency: Agency, case: Case) -> Proof {
+  // No proof had fewer facts missing, and each one that's listed before it had more.
+  claim every other in case.proofs {
+    shortfall(agency, case, result) <= shortfall(agency, case, other)
+  }
+
+  claim any position, listed in case.proofs {
+    listed == result and every earlier in case.proofs[..position] {
+      shortfall(agency, case, earlier) > shortfall(agency, case, result)
+    }
+  }
+
+  nearest = case.proofs.min_by(proof => proof.count(question => was_missed(agency, case, question)))
+  nearest else panic("a case has a proof")
+}
