@@ -49,6 +49,7 @@ test "the casebook marks just the cases that were proved before they arrived" {
     "Master Timothy paid £13 on day 3. The proof was already on the board.",
     "The Silver Band paid £16 on day 2.",
     "Mrs Pectin paid £17 on day 1.",
+    "Mr Dibble would have paid £14. It was due on day 3.",
   ]
 }
 

@@ -1,7 +1,7 @@
 // The cases that went cold, and how near each came. All of it is read off the agency's dated pins,
 // so nothing more is saved, and a write-up can't change the game.
 import ./agency { Agency }
-import ./facts { Question }
+import ./facts { Fact, Question }
 import ./season { Case, Proof }
 
 // The latest deadline comes first, and ties go by title.
@@ -52,6 +52,17 @@ pub fn nearest_proof(agency: Agency, case: Case) -> Proof {
     }
   }
 
-  nearest = case.proofs.min_by(proof => proof.count(question => was_missed(agency, case, question)))
-  nearest else panic("a case has a proof")
+  case.proofs.min_by(proof => proof.count(question => was_missed(agency, case, question)))
+    else panic("a case has a proof")
+}
+
+// The fact, if a write-up may quote it. An unbought one would show whose card a tip-off is about,
+// so it's kept back for as long as there's a mole to catch.
+pub fn quotable_fact(agency: Agency, question: Question) -> Fact? {
+  spec is_hunting = agency.day <= 14 and not agency.accusations.has(agency.season.plot.mole)
+  claim (result is none) == (is_hunting and not agency.pins.has(question))
+  claim if result is some(fact) { fact == agency.season.truth.fact(question) }
+
+  if agency.is_over() or agency.caught_on() is not none { return agency.season.truth.fact(question) }
+  agency.pins.get(question)?.fact
 }

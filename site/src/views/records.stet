@@ -5,7 +5,9 @@ import widgets/tabs
 import ../game
 import ../rules/accounts { ledger, was_free }
 import ../rules/agency { Closure }
+import ../rules/cold_cases { cold_cases, nearest_proof, quotable_fact, was_missed }
 import ../rules/facts { Question, Topic, Villager }
+import ../rules/season { Case }
 import ./case_file { Ending }
 import ./findings { sentence }
 
@@ -37,11 +39,19 @@ pub view Records() {
 }
 
 view Casebook() {
+  live cold = cold_cases(game.agency)
+
   if game.agency.closures.is_empty() {
     <p>"Nothing is solved yet. The village sleeps uneasily."</p>
   }
   for closure in game.agency.closures.values().reversed() key closure.case.story {
     <SolvedCase closure={closure}/>
+  }
+  if not @cold.is_empty() {
+    <section class="gone-cold">
+      <h3>"Gone cold"</h3>
+      for case in @cold { <ColdCase case={case}/> }
+    </section>
   }
 }
 
@@ -54,6 +64,28 @@ view SolvedCase(closure: Closure) {
     </p>
     <Ending case={closure.case}/>
     <KnownFacts questions={closure.proof}/>
+  </article>
+}
+
+view ColdCase(case: Case) {
+  <article id="cold-{case.story.name}">
+    <h4>{case.story.title}</h4>
+    <p class="receipt">
+      "{case.story.client} would have paid £{case.fee}. It was due on day {case.deadline}."
+    </p>
+    <Ending case={case}/>
+    <ul class="known" aria-label="Your nearest proof">
+      for question in nearest_proof(game.agency, case) key question.index() {
+        <li>
+          if quotable_fact(game.agency, question) is some(fact) {
+            {sentence(fact)}
+          } else {
+            "{question.title()} is still for sale."
+          }
+          if was_missed(game.agency, case, question) { " " <b class="missed">"Missed"</b> }
+        </li>
+      }
+    </ul>
   </article>
 }
 
