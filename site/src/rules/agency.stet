@@ -76,6 +76,12 @@ pub type Agency {
       and @season.cases.has(closure.case)
       and closure.case.arrives <= closure.day <= closure.case.deadline
   }
+  // No case goes cold if one of its proofs was on the board in time.
+  claim every case in @season.cases {
+    @day <= case.deadline
+      or @closures.has(case.story)
+      or every proof in case.proofs { not was_up_before(@pins, proof, case.deadline + 1) }
+  }
   // The purse has had each closed case's fee once, and has paid for each fact once.
   claim @purse
     == starting_purse
@@ -124,7 +130,8 @@ pub type Agency {
   claim every purchase in @purchases { 1 <= purchase.day <= min(@day, last_day) }
   claim every _, accusation in @accusations { 1 <= accusation.day <= min(@day, last_day) }
   // No move, even one that's added later, takes down a fact, reopens a case, withdraws an
-  // accusation or turns back the calendar. That's what stops a second charge, fee or reward.
+  // accusation or turns back the calendar. That's what stops a second charge, fee or reward. Nor
+  // does it backdate a fact or a closure, which would rewrite a cold case.
   claim every method { carries_on(old self, self) }
   claim every method {
     if old @day > last_day { identical(self, old self) }
@@ -136,6 +143,10 @@ pub spec fn carries_on(before: Agency, after: Agency) -> Bool {
     and (every question, pin in before.pins { after.pins.get(question) == pin })
     and (every story, closure in before.closures { after.closures.get(story) == closure })
     and (every villager, made in before.accusations { after.accusations.get(villager) == made })
+    and (every question, pin in after.pins { before.pins.has(question) or pin.day >= before.day })
+    and (every story, closure in after.closures {
+      before.closures.has(story) or closure.day >= before.day
+    })
 }
 
 spec fn went_out_on(pins: Map<Question, Pin>, day: Int) -> Bool {

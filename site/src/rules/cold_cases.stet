@@ -1,6 +1,6 @@
 // The cases that went cold, and how near each came. All of it is read off the agency's dated pins,
 // so nothing more is saved, and a write-up can't change the game.
-import ./agency { Agency }
+import ./agency { Agency, carries_on }
 import ./facts { Fact, Question }
 import ./season { Case, Proof }
 
@@ -56,6 +56,34 @@ pub fn nearest_proof(agency: Agency, case: Case) -> Proof {
     else panic("a case has a proof")
 }
 
+// Every move keeps `carries_on`, so nothing that's done later changes a write-up.
+pub proof fn a_write_up_is_final(before: Agency, after: Agency, case: Case) {
+  require carries_on(before, after) and cold_cases(before).has(case)
+  claim cold_cases(after).has(case)
+  claim nearest_proof(after, case) == nearest_proof(before, case)
+  claim every question: Question {
+    was_missed(after, case, question) == was_missed(before, case, question)
+  }
+
+  prove before.season.cases.has(case)
+    and before.day > case.deadline
+    and not before.closures.has(case.story)
+  prove not after.closures.has(case.story)
+  prove every question: Question {
+    was_in_time(after, case, question) == was_in_time(before, case, question)
+  }
+
+  prove every proof in case.proofs {
+    shortfall(after, case, proof) == shortfall(before, case, proof)
+  }
+}
+
+// Nobody is shown a whole proof of a case that they weren't paid for.
+pub proof fn something_was_missed(agency: Agency, case: Case) {
+  require cold_cases(agency).has(case)
+  claim any question in nearest_proof(agency, case) { was_missed(agency, case, question) }
+}
+
 // The fact, if a write-up may quote it. An unbought one would show whose card a tip-off is about,
 // so it's kept back for as long as there's a mole to catch.
 pub fn quotable_fact(agency: Agency, question: Question) -> Fact? {
@@ -63,6 +91,9 @@ pub fn quotable_fact(agency: Agency, question: Question) -> Fact? {
   claim (result is none) == (is_hunting and not agency.pins.has(question))
   claim if result is some(fact) { fact == agency.season.truth.fact(question) }
 
-  if agency.is_over() or agency.caught_on() is not none { return agency.season.truth.fact(question) }
+  if agency.is_over() or agency.caught_on() is not none {
+    return agency.season.truth.fact(question)
+  }
+
   agency.pins.get(question)?.fact
 }
