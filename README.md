@@ -27,8 +27,8 @@ away, which is under "The mole". So for now the rule wins, and the write-up only
 
 ## Cold cases
 
-The Casebook has the solved cases, and then the cold ones under "Gone cold", which isn't there until one
-has. A case is cold just when its deadline has passed and you haven't closed it. So it appears the next
+The Casebook has the solved cases, and then the cold ones under "Gone cold", a heading that waits for the
+first. A case is cold just when its deadline has passed and you haven't closed it. So it appears the next
 morning, or at the fête. The latest deadline comes first, and ties go by title, A to Z.
 
 - **A write-up** has the title, the client, the fee lost, the day due, the culprit's portrait and the
@@ -123,6 +123,17 @@ The mole (season.stet, agency.stet and leak.stet):
 - A pencil note crosses off one villager or undoes that, and changes nothing else.
 - The rival's purse on each night is what it earned, and £4 for each night so far on which the mole was
   still at large. That the masthead, the chart and the verdict use that figure is only tested.
+
+Cold cases (cold_cases.stet and agency.stet):
+
+- The cold cases are just those whose deadline has passed and that you haven't closed, once each, with
+  the latest deadline first and ties by title.
+- A fact is missed just when it wasn't up by the end of the deadline's day. The nearest proof is the first
+  of those with the fewest missed, and it always has at least one.
+- No later move takes a case off that list, or changes its nearest proof or which facts were missed.
+- A fact's words are kept from a write-up just while it's unbought, the mole is uncaught and the season
+  isn't over. Otherwise it's given the true fact.
+- That the Casebook draws all this, and that a write-up adds to no figure on the page, is only tested.
 
 The rest:
 
