@@ -93,66 +93,66 @@ It's written in Stet, whose pages are experimental, and it has only been tried i
 
 These are **proved**, for every season and any order of moves. The claims are in site/src/rules.
 
+The proofs are about the rules, and not the page around them. Dealing a season, saving it, which move a
+button makes, and every word and figure that the page shows are only tested. Nor do the proofs rule out a
+move that stops with an internal error.
+
 The board and the purse (agency.stet):
 
 - A case closes only when every fact in one of its listed proofs is on the board, and never on an
   empty board.
 - No fact is charged for twice, or for more than its list price. Once it's up, it stays up.
 - No fact contradicts another: no question gets two answers, and no answer goes to two villagers.
-  No two facts on the board get the same row of the table of words, either (views/findings.stet).
+  So no card is on the board twice (views/findings.stet). That the cards' words differ is only tested.
 - Each fee is paid once, in full, and only from the day that its case arrives until its deadline.
 - An open case that has its proof can always be closed. If you forget, it's closed that night.
-- A case that was proved before it arrived is credited only to facts that were up by then.
+- If you had a whole proof before its case arrived, the case is closed with facts that you had by then.
 - An outing is accepted just when it's the day's first, asks one or two new questions (or three, with
   a bicycle) from one column or row, and can be paid for. It pins up those facts and no others.
 - A fitting is sold just when it isn't owned yet and can be paid for, and it's then owned. The teapot
   takes £2 off each fact of an interview, and the ticket £2 off each from an archive.
 - An odd job pays £3, once for each day that ends with no outing, and for no other day.
-- Nothing is accepted after day 14, and the purse is never below zero.
+- No move is accepted after day 14, and the purse is never below zero.
 
 The mole (season.stet, agency.stet and leak.stet):
 
 - No tip-off clears the mole, and no two of a season's are the same. With all twenty and the whole board,
-  every other villager is cleared. That a tip-off is worded with its own card's caption is only tested.
+  every other villager is cleared. That a tip-off quotes the right caption is only tested.
 - You hold the tip-offs of the cases that you've closed, and no others.
 - An accusation is accepted just when five cases are solved, the purse has £30, the season isn't over, the
-  mole isn't caught, and it's the first of that day and the first of that villager. So a refusal doesn't
-  depend on who the mole is, or on a pencil note.
-- The real mole pays £5 for each day left, counting today, and anyone else costs £30. The reward is paid
-  at most once. An accusation is never withdrawn, and changes nothing else but the purse.
+  mole isn't caught, and it's the first of that day and the first of that villager. So being refused is no
+  clue to who the mole is. The reason that you're given is only tested.
+- Accusing the mole earns £5 for each day left, counting today, and accusing anyone else costs £30. The
+  reward is paid at most once. An accusation is never withdrawn, uses no outing, and changes no fact or case.
 - A pencil note crosses off one villager or undoes that, and changes nothing else.
-- The rival's purse on each night is what it earned, and £4 for each night so far on which the mole was
-  still at large. That the masthead, the chart and the verdict use that figure is only tested.
+- The leak adds £4 to the rival's purse for each night on which the mole was still at large. What the
+  rival earns for itself is only tested.
 
 Cold cases (cold_cases.stet and agency.stet):
 
 - The cold cases are just those whose deadline has passed and that you haven't closed, once each, with
   the latest deadline first and ties by title.
 - A fact is missed just when it wasn't up by the end of the deadline's day. The nearest proof is the first
-  of those with the fewest missed, and it always has at least one.
+  of those with the fewest missed, and at least one of its facts is always missed.
 - No later move takes a case off that list, or changes its nearest proof or which facts were missed.
-- A fact's words are kept from a write-up just while it's unbought, the mole is uncaught and the season
-  isn't over. Otherwise it's given the true fact.
-- That the Casebook draws all this, and that a write-up adds to no figure on the page, is only tested.
+- A write-up keeps back what a fact says just while it's unbought, the mole is uncaught and the season
+  isn't over. Otherwise it has the true fact.
 
 The rest:
 
 - A move is made just when those rules allow it, and one that's refused changes nothing. Replaying a
   saved game makes its moves in order, once each, and skips the refused ones (moves.stet).
-- A planned outing uses the cheapest lead that covers the picks, is quoted at what it will cost, and
-  promises only open cases that it would prove. That it names all of them is only tested (outing.stet).
-- A proof that has a price can be finished in time for exactly that much, and for no less, with the
-  fittings that are owned and leaving the purse aside. One that's too late can't be. The claims have
-  their own account of what fits in an outing and in the days left. That it agrees with real moves is
-  only tested (finishing.stet).
-- With fewer than five cases solved, the verdict is never one of the top four. It's the odd-job one
-  just when fewer than five are solved and the purse is at least 85% of the rival's (verdict.stet).
+- Your picks go to the cheapest interview or archive that covers them, and are quoted at what they'll cost.
+  Each case that they're said to prove is open, and would be proved. That none is left out is only tested
+  (outing.stet).
+- A proof's figure is the least that finishes it in time, and one that's "Too late" can't be finished in
+  time. Both go by the fittings that you own now, and ignore your purse. This is proved of outings on paper,
+  and that real play matches them is only tested (finishing.stet).
+- With fewer than five cases solved, the verdict is never better than "Odd-job firm also does detection".
+  You get that one just when fewer than five are solved and your purse is at least 85% of the rival's
+  (verdict.stet).
 - The ledger adds up to the purse. It has one line for each payment, with that payment's day and
   amount, and no others. The lines' words and order are only tested (accounts.stet).
-
-**Where the proofs stop.** A claim says nothing about a call that panics, and the one about replaying
-assumes that no move does. None covers the dealing, the browser's storage, which move a button
-makes, or what a view draws.
 
 These are **checked at run time** as a season is dealt, and the proofs rely on them. A test deals all
 9,999 seasons, and none fails a check.
@@ -171,8 +171,8 @@ These are **only tested**:
   board and the records are searched for the words of unbought cards. Someone who reads the page's code, or
   replays a season, can of course find out.
 - The rival plays as it always has. A checksum holds its own earnings on every night of 300 seasons.
-- A season's cases overlap, have three proofs each, and fit on the board.
-- Each row of the table of words reads differently, and is about the right topic.
+- A season has twenty cases, which overlap, have three proofs each, and fit on the board.
+- Each card's words are its own, and are about the right topic.
 - Picking tags, the prices and badges on tags, the hints, the party line, the rival, and which
   verdict a purse earns.
 - Pressing a button once too often, by key or by finger, doesn't clear a game or accuse anyone.
@@ -181,8 +181,8 @@ These are **only tested**:
   missed another's move can't play or start a season. It catches up and says so. Browsers have no lock
   on their storage, so if two tabs save within a few milliseconds, one move may be lost.
 - When the notepad's two messages come and go, and that they hide no button in three sizes of window.
-- What the page shows, including its figures, its chart and where each string ends. Three whole
-  seasons are read back against a plain tally.
+- What the page shows, including its figures, its chart, the Casebook and where each string ends, and that
+  a cold case's write-up adds to no figure. Three whole seasons are read back against a plain tally.
 
 That the comic sentences agree with each other has only been checked by reading them. That string stays
 off the facts was checked in pictures, and a test compares the layers in the style sheets.
