@@ -57,3 +57,40 @@ The first two are gaps that README.md names. I tried each.
   saves that fail don't bring it back. README.md doesn't mention this notice.
 - **A season number such as 0 or 10000 only greys out the button.** The form never says that the range is
   1 to 9999.
+
+## 2027-01-08, a second review, at 3e1f0db
+
+I found no new bug. The code hasn't changed since the review above, so its bug still stands.
+
+### What I tried
+
+I looked where that review didn't. All but the rival's run was on the built page in Chromium.
+
+- The write-ups and the Gazette's lines in the ticket's six cases, and eight whole seasons played through
+  the page.
+- The rival in all 9,999 seasons. It never stops with an error, and its books end at its purse.
+- 180 jumps from one game to another, made by a second tab, with tags picked or a folder open. Each time,
+  the page matched a freshly loaded one.
+- Back and Forward, and a frozen tab, after another tab's moves and after failed saves. Storage cleared in
+  mid-game, and a browser that's quit or killed.
+- Twenty boards in fifteen sizes of window, from 280 to 3840 pixels wide. No button was out of reach.
+- A second press on "Name the culprit", "Not yet", "Yes, accuse" and "Start the season", a double tap outside
+  a folder, and whether Pay can appear under a finger that has just picked a fact.
+- Every Tab stop on the board in five sizes, a held Enter, Escape in a folder, and tooltips over the next tag.
+- Sorting the ledger by each column, eight browser languages, and high contrast.
+
+### For the owner to decide
+
+- **A browser that's killed loses up to a minute of play, and the page says nothing.** I ended ten days, four
+  seconds apart, and killed Chromium nine seconds after the last. It reopened on day 3, not day 11, both times.
+  Nothing was lost by quitting normally, or by a kill after 70 seconds. `stet doc -v storage` gives this limit,
+  but README.md says only that the game is saved in the browser.
+- **The Gazette can clear the cold cases before they've been read.** It opens by itself at the fête, which is
+  when an uncaught mole stops keeping facts out of the write-ups, and when day 14's cases go cold. It never
+  mentions the Casebook, and one press of its main button, "On to season 2", clears the season for good.
+  README.md says that its buttons don't warn.
+- **"Too late" can be said of a case that a £5 bicycle would save.** In season 2, end twelve days. The Hidden
+  Mastermind arrives with all three proofs "Too late". Buy the bicycle, and the first is £32, for a fee of £40.
+  README.md says that the figure goes by the fittings that you own, but nothing on the page does.
+- **In light high contrast, a picked tag can hardly be read.** Its price is white on yellow, and a badge of one
+  client is white on cream. The notepad still has the bill, and dark high contrast is fine.
