@@ -1,14 +1,11 @@
-// The notepad owns up when a save or a click is dropped.
+// The notepad owns up when a save fails, or a save or a click is dropped.
 import test_tabs { BoundingBox, BrowserTab, css, open_tab, wait }
 import ./rules/facts { Question, Topic, Villager }
 import ./rules/moves { Move }
 import ./rules/samples { opening }
-import ./steps { buy, end_days, open_save, saved_text, text }
+import ./steps { buy, end_days, moved_on, open_save, saved_text, text, unreadable, unsaved }
 
 with test_tabs
-
-const unreadable = "Your saved game couldn't be read, so this is a new one."
-const moved_on = "This game has moved on in another tab, so that click was ignored."
 
 const neds_shed = `{"follow":[{"interview":"ned"},[{"villager":"ned","topic":"shed"}]]}`
 
@@ -98,9 +95,10 @@ test "any save that can't be read is reported, until a move or a new season, sav
   set_time_limit(120s)
   tab = open_save(each("", `{"season":0}`, `{"season":2,"moves":["nap"]}`, `{"season":2,"mov`))
   expect mishaps(tab) == [unreadable] and tab.is_visible("Season 1")
-  tab.set_storage_full(each(false, true))
+  is_full = each(false, true)
+  tab.set_storage_full(is_full)
   make(tab, each(Click.fitting, Click.night, Click.season_form))
-  expect mishaps(tab).is_empty()
+  expect mishaps(tab).join(" | ") == if is_full { unsaved } else { "" }
 }
 
 test "a dropped click isn't a move, so both messages can be up at once" {
@@ -180,10 +178,11 @@ test "nor do they with three facts' notes and the news of a tip-off" {
   expect_rows_clear(tab)
 }
 
-fn expect_buttons_clear(tab: BrowserTab, width: Int, height: Int) {
+fn expect_buttons_clear(tab: BrowserTab, width: Int, height: Int, message_count: Int = 2) {
   messages = tab.bounding_boxes(css(".mishap"))
   buttons = tab.bounding_boxes(css(".desk button"))
-  expect messages.size == 2 and (messages + buttons).all(box => lies_within(box, width, height))
+  expect messages.size == message_count
+  expect (messages + buttons).all(box => lies_within(box, width, height))
   expect not messages.any(message => buttons.any(button => button.overlaps(message)))
   expect_rows_clear(tab)
 }
@@ -237,4 +236,27 @@ test "a folder's message is in view when the folder is scrolled to its end" {
   (folder, message) = (tab.bounding_box(css("dialog")), tab.bounding_box(css(".mishaps")))
   expect not tab.bounding_box("Close").overlaps(folder)
   expect folder.y <= message.y and message.y + message.height <= folder.y + folder.height
+}
+
+test "on a phone, the notepad and a folder warn of unsaved moves until they're saved" {
+  set_time_limit(120s)
+  tab = open_tab("/")
+  tab.resize(390, 800)
+  end_days(tab, 1)
+  tab.set_storage_full(true)
+  for _ in 0..3 {
+    end_days(tab, 1)
+    expect mishaps(tab) == [unsaved] and tab.texts(css("body *", text: unsaved)).size == 1
+    expect_buttons_clear(tab, 390, 800, message_count: 1)
+  }
+
+  tab.click("Fittings")
+  expect in_folder(tab) == [unsaved]
+  tab.click("Close")
+  tab.set_storage_full(false)
+  end_days(tab, 1)
+  for _ in 0..2 {
+    expect text(tab, "#today, #purse, .mishap") == "Day 6 of 14 | £55"
+    tab.reload()
+  }
 }

@@ -10,6 +10,10 @@ import test_tabs { BrowserTab, css, open_blank_tab, wait }
 import ./rules/facts { Villager }
 import ./rules/moves { Move }
 
+pub const unreadable = "Your saved game couldn't be read, so this is a new one."
+pub const moved_on = "This game has moved on in another tab, so that click was ignored."
+pub const unsaved = "Your changes couldn't be saved on this device."
+
 pub fn open_save(save: Str) -> BrowserTab {
   tab = open_blank_tab()
   tab.store(:local, "game", save)
