@@ -64,15 +64,18 @@ fn make(tab: BrowserTab, click: Click) {
   }
 }
 
-test "each click either changes the game and clears the notepad, or is reported" {
-  set_time_limit(120s)
-  click = each(Click.all)
-  ready = save_of(1, match click {
+fn ready_for(click: Click) -> Text {
+  save_of(1, match click {
     :collect => [two_pasts]
     :try_again | :next_season => nights(14)
     else => nights(1)
   })
+}
 
+test "each click either changes the game and clears the notepad, or is reported" {
+  set_time_limit(120s)
+  click = each(Click.all)
+  ready = ready_for(click)
   tab = open_save(ready)
   expect mishaps(tab).is_empty()
 
@@ -89,6 +92,22 @@ test "each click either changes the game and clears the notepad, or is reported"
 
   make(tab, click)
   expect tab.stored(:local, "game") != ready and mishaps(tab).is_empty()
+}
+
+test "each click whose save fails is warned of, until one is saved" {
+  set_time_limit(120s)
+  click = each(Click.all)
+  tab = open_save(ready_for(click))
+  tab.set_storage_full(true)
+  make(tab, click)
+  expect mishaps(tab) == [unsaved]
+
+  // Neither time nor room saves the game by itself.
+  tab.set_storage_full(false)
+  wait(1m)
+  expect mishaps(tab) == [unsaved]
+  make(tab, :pencil)
+  expect mishaps(tab).is_empty()
 }
 
 test "any save that can't be read is reported, until a move or a new season, saved or not" {
@@ -258,5 +277,27 @@ test "on a phone, the notepad and a folder warn of unsaved moves until they're s
   for _ in 0..2 {
     expect text(tab, "#today, #purse, .mishap") == "Day 6 of 14 | £55"
     tab.reload()
+  }
+}
+
+test "in no folder does the warning cover a button that the keyboard has reached" {
+  set_time_limit(5m)
+  (width, height) = each((320, 568), (740, 360))
+  tab = open_save(saved_text(1, opening()))
+  tab.resize(width, height)
+  tab.set_storage_full(true)
+  end_days(tab, 1)
+  for position in 1..=tab.count(css("nav button")) {
+    tab.click(css("nav > :nth-child({position})"))
+    expect in_folder(tab) == [unsaved]
+    stops = tab.count(css("dialog button:enabled:not([tabindex='-1'])")) - 1
+    for key in List.filled(stops, "tab") + List.filled(stops, "shift+tab") {
+      tab.press(key)
+      if tab.count(css("dialog button:focus")) == 1 {
+        expect not tab.bounding_box(css(":focus")).overlaps(tab.bounding_box(css(".mishaps")))
+      }
+    }
+
+    tab.press("escape")
   }
 }

@@ -44,6 +44,12 @@ pub fn end_days(tab: BrowserTab, count: Int) {
   }
 }
 
+pub fn start_season(tab: BrowserTab, number: Int) {
+  tab.click(css("nav > :last-child"))
+  tab.type("Season number", "{number}")
+  tab.click("Start the season")
+}
+
 // Plays season 1 to the morning of day 4.
 pub fn play_three_days(tab: BrowserTab) {
   for tags in [
