@@ -79,7 +79,11 @@ a new season is dropped because another tab has changed the game. Each message s
 next makes a move or starts a season, so both can be up at once. Neither is saved: a reload forgets a
 dropped click, and reports an unreadable save again if it's still there. That text is kept in storage as
 "game.unread" once it's saved over. A first visit says nothing, and nor does a tab that catches up
-without losing a click. An open folder repeats both messages, since it may cover the notepad.
+without losing a click.
+
+A third message, "Your changes couldn't be saved on this device.", is up for just as long as the game that
+the tab shows isn't saved. None of the three can be dismissed. An open folder repeats them, since it may
+cover the notepad.
 
 ## Running it
 
@@ -180,7 +184,7 @@ These are **only tested**:
 - Saving: the stored text, a damaged or edited save, full storage and a second tab. A tab that has
   missed another's move can't play or start a season. It catches up and says so. Browsers have no lock
   on their storage, so if two tabs save within a few milliseconds, one move may be lost.
-- When the notepad's two messages come and go, and that they hide no button in three sizes of window.
+- When the notepad's three messages come and go, and that they hide no button in three sizes of window.
 - What the page shows, including its figures, its chart, the Casebook and where each string ends, and that
   a cold case's write-up adds to no figure. Three whole seasons are read back against a plain tally.
 

@@ -14,7 +14,7 @@ import ./rules/stories { Story }
 
 data SavedGame is Json { season: SeasonNumber = 1, moves: List<Move> = [] }
 
-live saved = storage.slot("game", SavedGame {}, on.outside_change: @picks.clear())
+live saved = storage.slot("game", SavedGame {}, shows_notice: false, on.outside_change: @picks.clear())
 
 // The questions that the player has picked for today's outing, and hasn't paid for yet.
 pub var picks = List<Question>()
@@ -22,16 +22,21 @@ pub var picks = List<Question>()
 pub table Mishap  | words: Str {
   unreadable_save | "Your saved game couldn't be read, so this is a new one."
   dropped_click   | "This game has moved on in another tab, so that click was ignored."
+  unsaved_game    | "Your changes couldn't be saved on this device."
 }
 
 // What has gone wrong since this tab last made a move or started a season.
-pub var mishaps = Set<Mishap>()
+var since_last_move = Set<Mishap>()
+
+pub live mishaps = Mishap.all.filter(mishap => {
+  if mishap == :unsaved_game { @saved.has_failed } else { @since_last_move.has(mishap) }
+})
 
 // A tab that already has a game keeps it if the saved text is spoiled, and so has lost nothing.
 task report_unreadable_save {
   run while @saved.is_unreadable and @saved.found is none
 
-  @mishaps.add(:unreadable_save)
+  @since_last_move.add(:unreadable_save)
 }
 
 pub live season_number = @saved.value.season
@@ -56,7 +61,7 @@ fn save(next: SavedGame) {
     true
   })
 
-  if is_accepted { @mishaps.clear() } else { @mishaps.add(:dropped_click) }
+  if is_accepted { @since_last_move.clear() } else { @since_last_move.add(:dropped_click) }
 }
 
 pub fn start(number: SeasonNumber) {

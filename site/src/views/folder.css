@@ -10,6 +10,9 @@ h2 { margin: 0; font: 700 1.4rem var(--typewriter) }
 .mishaps { position: sticky; z-index: 1; top: 0; padding: 4px 8px; border: 1px solid var(--string); background: #fffdf6 }
 .mishaps p { margin: 0; color: var(--string); font-weight: 700; line-height: 1.2 }
 
+/* A button that takes the focus is scrolled clear of the message. */
+.folder:has(.mishaps) { scroll-padding-top: 88px }
+
 @media (max-width: 560px) {
   .folder { padding: 14px }
   h2 { font-size: 1.15rem }
