@@ -1,5 +1,6 @@
 import test_tabs { css, open_tab }
-import ./steps { buy, end_days, open_save, text }
+import ./rules/samples { opening }
+import ./steps { buy, end_days, moved_on, nights, open_save, saved_text, start_season, text }
 
 with test_tabs
 
@@ -96,4 +97,46 @@ test "a stale tab doesn't clear a game that it never warned about" {
   expect tab.is_visible("Starting a season clears your board.")
   tab.click("Start the season")
   expect tab.is_visible("Season 2") and text(tab, "#purse") == "£40"
+}
+
+test "after a failed save, a tab gives way to another's game, and then saves as any tab does" {
+  set_time_limit(120s)
+  first = open_tab("/")
+  end_days(first, 1)
+  first.set_storage_full(true)
+  end_days(first, 1)
+  first.set_storage_full(false)
+
+  second = open_tab("/")
+  expect text(second, "#today, #purse") == "Day 2 of 14 | £43"
+  buy(second, ["vicar-past", "baker-past"])
+  end_days(second, 4)
+  expect text(first, "#today, #purse, .mishap") == "Day 6 of 14 | £57"
+
+  end_days(first, 1)
+  for tab in [first, second] {
+    expect text(tab, "#today, #purse, .mishap") == "Day 7 of 14 | £60"
+    tab.reload()
+    expect text(tab, "#today, #purse, .mishap") == "Day 7 of 14 | £60"
+  }
+}
+
+test "after a failed save, a tab that never heard of another's move drops its first click" {
+  set_time_limit(120s)
+  tab = open_tab("/")
+  end_days(tab, 1)
+  tab.set_storage_full(true)
+  end_days(tab, 1)
+  tab.set_storage_full(false)
+  latest = saved_text(1, nights(1) + opening()[..1] + nights(4))
+  tab.store(:local, "game", latest, is_heard: false)
+  expect text(tab, "#today") == "Day 3 of 14"
+
+  if each(false, true) { start_season(tab, 2) } else { end_days(tab, 1) }
+  expect tab.stored(:local, "game") == latest
+  expect text(tab, "#today, #purse, .mishap") == "Day 6 of 14 | £57 | {moved_on}"
+
+  end_days(tab, 1)
+  tab.reload()
+  expect text(tab, "#today, #purse") == "Day 7 of 14 | £60"
 }
