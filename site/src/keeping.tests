@@ -1,11 +1,11 @@
 // Whatever befalls the browser's storage, and in any order, a tab keeps the right game, and says so
 // just when that game isn't saved.
 import test_tabs { BrowserTab, css, open_tab }
-import ./steps { end_days, nights, saved_text, start_season, text, unsaved }
+import ./steps { end_days, moved_on, nights, saved_text, start_season, text, unsaved }
 
 with test_tabs
 
-// With so few games, two ways often lead to the same one.
+// With so few games, two tabs often arrive at the same one.
 data Game { season: Int = 1, days_ended: Int = 0 }
 type Play = night | first_season | second_season
 
@@ -18,7 +18,7 @@ fn after(game: Game?, play: Play) -> Game {
   }
 }
 
-type Stored = nothing | game(Game)
+type Stored = nothing | spoiled | game(Game)
 
 fn Stored.as_game(self) -> Game? {
   if self is :game(game) { game } else { none }
@@ -27,24 +27,50 @@ fn Stored.as_game(self) -> Game? {
 fn Stored.as_text(self) -> Text? {
   match self {
     :nothing => none
+    :spoiled => "oops"
     :game(game) => saved_text(game.season, nights(game.days_ended))
   }
 }
 
-type Step = play(Play) | play_while_full(Play) | reload
+type Elsewhere = play(Play) | spoil | clear
+type Step = play(Play) | play_while_full(Play) | elsewhere(Elsewhere, is_heard: Bool) | reload
 
 // No run reaches the fête, where there's no day to end.
 type Steps = List<Step> where it.size <= 8
 
-data Model { stored: Stored = :nothing, game: Game? = none }
+// `known` is what was stored when the tab last looked.
+data Model {
+  stored: Stored = :nothing,
+  known: Stored = :nothing,
+  game: Game? = none,
+  has_dropped_click: Bool = false,
+}
 
 fn Model.shown(self) -> Game { @game else Game {} }
 
-fn Model.is_saved(self) -> Bool { @game == @stored.as_game() }
+fn Model.is_saved(self) -> Bool { @game == @known.as_game() }
+
+fn Model.look(edit self) {
+  if @stored == @known { return }
+  match @stored {
+    :game(game) => @game = game
+    :nothing if @is_saved() => @game = none
+    else => {}
+  }
+
+  @known = @stored
+}
 
 fn Model.play(edit self, play: Play, is_full: Bool) {
+  seen = @shown()
+  @look()
+  @has_dropped_click = @shown() != seen
+  if @has_dropped_click { return }
   @game = after(@game, play)
-  if not is_full { @stored = :game(@shown()) }
+  if not is_full {
+    @stored = :game(@shown())
+    @known = @stored
+  }
 }
 
 fn make(tab: BrowserTab, play: Play) {
@@ -60,9 +86,22 @@ fn take_step(tab: BrowserTab, edit model: Model, step: Step) {
       tab.set_storage_full(false)
       model.play(play, is_full)
     }
+    :elsewhere(event, is_heard) => {
+      latest: Stored = match event {
+        :play(play) => :game(after(model.stored.as_game(), play))
+        :spoil => :spoiled
+        :clear => :nothing
+      }
+
+      // A browser tells other tabs only of a change.
+      if latest == model.stored { return }
+      tab.store(:local, "game", latest.as_text(), is_heard: is_heard)
+      model.stored = latest
+      if is_heard { model.look() }
+    }
     :reload => {
       tab.reload()
-      model = Model { stored: model.stored, game: model.stored.as_game() }
+      model = Model { stored: model.stored, known: model.stored, game: model.stored.as_game() }
     }
   }
 }
@@ -77,6 +116,7 @@ fn expect_as_modeled(steps: [Step]) {
       == "Day {model.shown().days_ended + 1} of 14 | Season {model.shown().season}"
     messages = tab.texts(css(".notepad .mishap"))
     expect messages.has(unsaved) == not model.is_saved()
+    expect messages.has(moved_on) == model.has_dropped_click
   }
 }
 
@@ -90,4 +130,21 @@ test "so they do when unsaved play comes back to the saved game" {
   expect_as_modeled([
     :play(:second_season), :play_while_full(:night), :play_while_full(:second_season),
   ])
+}
+
+test "and when something happens elsewhere between a failed save and two more moves" {
+  set_time_limit(120s)
+  failed = each(Play.night, :second_season)
+  event = each(Elsewhere.play(:night), :play(:first_season), :spoil, :clear)
+  expect_as_modeled([
+    :play(:night),
+    :play_while_full(failed),
+    :elsewhere(event, is_heard: each(true, false)),
+    :play(:night),
+    :play(:night),
+  ])
+}
+
+test "and when spoiled text is saved over with a game that has no moves" {
+  expect_as_modeled([:elsewhere(:spoil, is_heard: false), :play(:first_season)])
 }

@@ -140,12 +140,13 @@ test "a first visit says nothing, and nor does a tab that catches up by itself" 
   }
 }
 
-test "a tab whose save is spoiled keeps its own game, and doesn't call it a new one" {
+test "a tab whose save is spoiled keeps its own game, and calls it unsaved but not new" {
   tab = open_save(save_of(1, nights(1)))
   tab.store(:local, "game", "oops")
-  expect text(tab, "#today") == "Day 2 of 14" and mishaps(tab).is_empty()
+  expect text(tab, "#today") == "Day 2 of 14" and mishaps(tab) == [unsaved]
   end_days(tab, 1)
-  expect tab.stored(:local, "game") == save_of(1, nights(2))
+  expect tab.stored(:local, "game") == save_of(1, nights(2)) and mishaps(tab).is_empty()
+  expect tab.stored(:local, "game.unread") == "oops"
 }
 
 fn lies_within(box: BoundingBox, width: Int, height: Int) -> Bool {
