@@ -74,6 +74,10 @@ The page from before the mole can't read a save that has an accusation or a penc
 Starting a season clears the last one for good. The season's form warns of that once a move has been
 made, also after the fête. The Gazette's two buttons don't.
 
+If a save fails, the tab keeps its moves, and saves them with its next move once there's room, even if the
+room was made by clearing the site's storage. But if another tab changes the saved game first, that one wins.
+The tab shows it, by itself or at its first click, which is dropped, and its unsaved moves are gone.
+
 The notepad says so when the saved game can't be read and a new one takes its place, and when a move or
 a new season is dropped because another tab has changed the game. Each message stays until that tab
 next makes a move or starts a season, so both can be up at once. Neither is saved: a reload forgets a
@@ -82,7 +86,7 @@ dropped click, and reports an unreadable save again if it's still there. That te
 without losing a click.
 
 A third message, "Your changes couldn't be saved on this device.", is up for just as long as the game that
-the tab shows isn't saved. None of the three can be dismissed. An open folder repeats them, since it may
+the tab shows isn't saved, whether a save failed or the saved text was spoiled. None of the three can be dismissed. An open folder repeats them, since it may
 cover the notepad.
 
 ## Running it
