@@ -74,6 +74,9 @@ The page from before the mole can't read a save that has an accusation or a penc
 Starting a season clears the last one for good. The season's form warns of that once a move has been
 made, also after the fête. The Gazette's two buttons don't.
 
+A save outlasts a killed browser. The page may reopen on an older game, and has the latest a moment later.
+A game from before this was so carries on, and is never shown again once a later one has been saved.
+
 If a save fails, the tab keeps its moves, and saves them with its next move once there's room, even if the
 room was made by clearing the site's storage. But if another tab changes the saved game first, that one wins.
 The tab shows it, by itself or at its first click, which is dropped, and its unsaved moves are gone.
@@ -89,13 +92,26 @@ A third message, "Your changes couldn't be saved on this device.", is up for jus
 the tab shows isn't saved, whether a save failed or the saved text was spoiled. None of the three can be dismissed. An open folder repeats them, since it may
 cover the notepad.
 
+These limits remain, and the page doesn't warn of them:
+
+- A save reaches the disk a moment after its move, so a crash within that moment can take the move back.
+- A move that's made just after a crash, before the latest game is back, gives way to that game.
+- The copy that outlasts a crash is in IndexedDB. If the browser refuses that, or if the site's storage is
+  full when the page reopens, a crash can still take back about a minute of play.
+- Browsers have no lock on their storage, so if two tabs save within a few milliseconds, one move may be lost.
+- A tab that's still open on an older page doesn't follow this one, and once this page has saved, that tab's
+  moves are ignored.
+- A tab that's frozen in the background learns what became of its save only at its next move. If other tabs
+  have by then come back to the very game that it last saved, it hasn't missed anything.
+
 ## Running it
 
 It's written in Stet, whose pages are experimental, and it has only been tried in Chromium.
 
-    stet run --watch    # serves the page
-    stet test           # runs the tests
-    stet prove          # proves the claims
+    stet run --watch       # serves the page
+    stet test              # runs the tests
+    stet test --scripts    # also runs test/, which drives the built page in Chromium
+    stet prove             # proves the claims
 
 ## The rules it keeps
 
@@ -185,9 +201,10 @@ These are **only tested**:
   verdict a purse earns.
 - Pressing a button once too often, by key or by finger, doesn't clear a game or accuse anyone.
 - The keyboard can light the string of a fact or an open case, and read what any tooltip says.
-- Saving: the stored text, a damaged or edited save, full storage and a second tab. A tab that has
-  missed another's move can't play or start a season. It catches up and says so. Browsers have no lock
-  on their storage, so if two tabs save within a few milliseconds, one move may be lost.
+- Saving: the stored text, an earlier page's save, a damaged or edited one, and a killed browser. Random runs
+  of moves, failed saves, reloads and other tabs' changes are compared with a model. The game that a tab
+  shows is saved, or the page says that it isn't. A tab that has missed another's move never saves over it,
+  whether or not its own saves have failed. It catches up and says so.
 - When the notepad's three messages come and go, and that they hide no button in three sizes of window.
 - What the page shows, including its figures, its chart, the Casebook and where each string ends, and that
   a cold case's write-up adds to no figure. Three whole seasons are read back against a plain tally.

@@ -46,7 +46,7 @@ test "choosing a villager shows the stakes, and nothing happens until it's confi
     == "Is {villager.title} the mole? If you're right, the reward is £55. "
       + "If you're wrong, you pay £30 in damages."
   tab.click("Not yet")
-  expect tab.count(css(".answers")) == 0 and tab.stored(:local, "game") == saved_text(1, opening())
+  expect tab.count(css(".answers")) == 0 and tab.stored(:unsent, "game") == saved_text(1, opening())
 }
 
 test "catching the mole earns the reward and a confession, even if they're crossed off" {
@@ -157,9 +157,9 @@ test "two tabs that are both about to accuse the mole are paid once" {
 test "a stale tab's accusation isn't made at stakes that it never showed" {
   tab = open_after(opening())
   latest = saved_text(1, opening() + nights(1))
-  tab.store(:local, "game", latest, is_heard: false)
+  tab.store(:unsent, "game", latest, is_heard: false)
   accuse(tab, :lady)
-  expect tab.stored(:local, "game") == latest and tab.count(css(".notepad .mishap")) == 1
+  expect tab.stored(:unsent, "game") == latest and tab.count(css(".notepad .mishap")) == 1
   accuse(tab, :lady)
   expect text(tab, "#purse") == "£110" and tab.count(css(".mishap")) == 0
 }

@@ -77,7 +77,7 @@ test "two tabs that pick the same fact pay for it once" {
 
 test "a damaged save starts a fresh game" {
   tab = open_tab("/")
-  tab.store(:local, "game", `{"season": -4, "moves": []}`)
+  tab.store(:unsent, "game", `{"season": -4, "moves": []}`)
   tab.reload()
   buy(tab, ["ned-shed"])
   expect text(tab, "#purse") == "£35"

@@ -15,8 +15,13 @@ import ./rules/stories { Story }
 data SavedGame { season: SeasonNumber = 1, moves: List<Move> = [] }
 SavedGame is Json { is_saved = true }
 
+// The game is kept in `:unsent`, which outlasts a crash. Earlier pages kept it in `:local`, and
+// theirs stands in until this page first saves.
+//
 // A `storage.slot` won't do, since one whose save has failed stops taking in other tabs' games.
-fn read_storage() -> Text? { Storage.get(:local, "game") }
+fn read_storage() -> Text? {
+  Storage.get(:unsent, "game") else Storage.get(:local, "game")
+}
 
 fn decode(text: Text?) -> SavedGame? { json.try_decode<SavedGame>(try text) }
 
@@ -50,6 +55,8 @@ pub live mishaps = Mishap.all.filter(mishap => {
 task report_unreadable_save {
   run while @stored_text is not none and @own_game is none
 
+  // A crash may have taken a good save, which is back by the time that the disk has answered.
+  _ = await Storage.get_file("game")
   @since_last_move.add(:unreadable_save)
 }
 
@@ -97,10 +104,10 @@ fn save(next: SavedGame) {
 // Text that can't be read may be a newer page's game, so it's set aside if there's room.
 fn write_storage(text: Text) {
   if @stored_game is none and @stored_text is some(unread) {
-    _ = Storage.set(:local, "game.unread", unread)
+    _ = Storage.set(:unsent, "game.unread", unread)
   }
 
-  if Storage.set(:local, "game", text) { @stored_text = text }
+  if Storage.set(:unsent, "game", text) { @stored_text = text }
 }
 
 pub fn start(number: SeasonNumber) {

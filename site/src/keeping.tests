@@ -95,7 +95,7 @@ fn take_step(tab: BrowserTab, edit model: Model, step: Step) {
 
       // A browser tells other tabs only of a change.
       if latest == model.stored { return }
-      tab.store(:local, "game", latest.as_text(), is_heard: is_heard)
+      tab.store(:unsent, "game", latest.as_text(), is_heard: is_heard)
       model.stored = latest
       if is_heard { model.look() }
     }
@@ -111,7 +111,7 @@ fn expect_as_modeled(steps: [Step]) {
   var model = Model {}
   for step in steps {
     take_step(tab, edit model, step)
-    expect tab.stored(:local, "game") == model.stored.as_text()
+    expect tab.stored(:unsent, "game") == model.stored.as_text()
     expect text(tab, "#today, nav > :last-child")
       == "Day {model.shown().days_ended + 1} of 14 | Season {model.shown().season}"
     messages = tab.texts(css(".notepad .mishap"))

@@ -31,7 +31,7 @@ test "a save that can't be read is reported until a move is made" {
 
 test "a stale tab says that its click was ignored, until the next one counts" {
   tab = open_tab("/")
-  tab.store(:local, "game", save_of(1, [neds_shed]), is_heard: false)
+  tab.store(:unsent, "game", save_of(1, [neds_shed]), is_heard: false)
   end_days(tab, 1)
   expect text(tab, "#today, #purse") == "Day 1 of 14 | £35"
   expect tab.count(css("#place-ned-shed .fact")) == 1 and mishaps(tab) == [moved_on]
@@ -81,17 +81,17 @@ test "each click either changes the game and clears the notepad, or is reported"
 
   // The other tab is in the morning, back from its outing, or at the fête.
   latest = save_of(1, each(nights(2), [neds_shed], [neds_shed] + nights(14)))
-  tab.store(:local, "game", latest, is_heard: false)
+  tab.store(:unsent, "game", latest, is_heard: false)
   make(tab, click)
-  expect tab.stored(:local, "game") == latest and mishaps(tab) == [moved_on]
+  expect tab.stored(:unsent, "game") == latest and mishaps(tab) == [moved_on]
 
   // Neither time nor catching up with the other tab is a move of this one's.
-  tab.store(:local, "game", ready)
+  tab.store(:unsent, "game", ready)
   wait(1m)
   expect mishaps(tab) == [moved_on]
 
   make(tab, click)
-  expect tab.stored(:local, "game") != ready and mishaps(tab).is_empty()
+  expect tab.stored(:unsent, "game") != ready and mishaps(tab).is_empty()
 }
 
 test "each click whose save fails is warned of, until one is saved" {
@@ -122,7 +122,7 @@ test "any save that can't be read is reported, until a move or a new season, sav
 
 test "a dropped click isn't a move, so both messages can be up at once" {
   tab = open_save("oops")
-  tab.store(:local, "game", save_of(1, nights(1)), is_heard: false)
+  tab.store(:unsent, "game", save_of(1, nights(1)), is_heard: false)
   make(tab, :pay)
   expect mishaps(tab) == [unreadable, moved_on]
   make(tab, :pay)
@@ -142,11 +142,11 @@ test "a first visit says nothing, and nor does a tab that catches up by itself" 
 
 test "a tab whose save is spoiled keeps its own game, and calls it unsaved but not new" {
   tab = open_save(save_of(1, nights(1)))
-  tab.store(:local, "game", "oops")
+  tab.store(:unsent, "game", "oops")
   expect text(tab, "#today") == "Day 2 of 14" and mishaps(tab) == [unsaved]
   end_days(tab, 1)
-  expect tab.stored(:local, "game") == save_of(1, nights(2)) and mishaps(tab).is_empty()
-  expect tab.stored(:local, "game.unread") == "oops"
+  expect tab.stored(:unsent, "game") == save_of(1, nights(2)) and mishaps(tab).is_empty()
+  expect tab.stored(:unsent, "game.unread") == "oops"
 }
 
 fn lies_within(box: BoundingBox, width: Int, height: Int) -> Bool {
@@ -166,7 +166,7 @@ test "the messages hide no button, on a phone or a laptop" {
   tab = open_save("oops")
   tab.resize(width, height)
   moves = if has_been_out { nights(3) + [`{"install":"bicycle"}`, outing] } else { nights(3) }
-  tab.store(:local, "game", save_of(1, moves), is_heard: false)
+  tab.store(:unsent, "game", save_of(1, moves), is_heard: false)
   end_days(tab, 1)
   expect tab.count(css(".notes li")) == if has_been_out { 3 } else { 0 }
   expect_buttons_clear(tab, width, height)
@@ -190,7 +190,7 @@ test "nor do they with three facts' notes and the news of a tip-off" {
   ]
   tab = open_save("oops")
   tab.resize(width, height)
-  tab.store(:local, "game", saved_text(1, opening() + day_5), is_heard: false)
+  tab.store(:unsent, "game", saved_text(1, opening() + day_5), is_heard: false)
   end_days(tab, 1)
   expect tab.count(css(".notes li, .tip-off-news")) == 4
   expect_buttons_clear(tab, width, height)
@@ -224,7 +224,7 @@ test "on a phone, Fittings says that a purchase was ignored, until the next one 
   tab.resize(390, 800)
   tab.click("Fittings")
   expect in_folder(tab).is_empty()
-  tab.store(:local, "game", save_of(1, [neds_shed]), is_heard: false)
+  tab.store(:unsent, "game", save_of(1, [neds_shed]), is_heard: false)
   tab.click("Bicycle: buy for £5")
   expect text(tab, "#purse") == "£35" and tab.count(css(".owned")) == 0
   expect in_folder(tab) == [moved_on]
@@ -235,7 +235,7 @@ test "on a phone, Fittings says that a purchase was ignored, until the next one 
 test "every folder repeats both messages" {
   set_time_limit(120s)
   tab = open_save("oops")
-  tab.store(:local, "game", save_of(1, nights(14)), is_heard: false)
+  tab.store(:unsent, "game", save_of(1, nights(14)), is_heard: false)
   end_days(tab, 1)
   expect text(tab, "dialog h2") == "The Much Meddling Gazette"
   expect in_folder(tab) == [unreadable, moved_on]
@@ -251,7 +251,7 @@ test "a folder's message is in view when the folder is scrolled to its end" {
   tab = open_tab("/")
   tab.resize(320, 400)
   tab.click("Fittings")
-  tab.store(:local, "game", save_of(1, [neds_shed]), is_heard: false)
+  tab.store(:unsent, "game", save_of(1, [neds_shed]), is_heard: false)
   tab.click("Party line: buy for £3")
   (folder, message) = (tab.bounding_box(css("dialog")), tab.bounding_box(css(".mishaps")))
   expect not tab.bounding_box("Close").overlaps(folder)

@@ -108,7 +108,7 @@ test "the board agrees with a plain tally on every day of a season" {
   set_time_limit(120s)
   number = each(1, 2, 9999)
   tab = open_tab("/")
-  tab.store(:local, "game", `{"moves":[],"season":` + "{number}" + `}`)
+  tab.store(:unsent, "game", `{"moves":[],"season":` + "{number}" + `}`)
   var tally = Tally { season: deal(number) }
   for day in 1..=14 {
     tally.day = day

@@ -7,11 +7,13 @@ with test_tabs
 fn open_after_odd_jobs(days: Int) -> BrowserTab {
   tab = open_tab("/")
   moves = List.filled(days, `"end_day"`).join(",")
-  tab.store(:local, "game", `{"season":1,"moves":[` + moves + `]}`)
+  tab.store(:unsent, "game", `{"season":1,"moves":[` + moves + `]}`)
   tab
 }
 
-fn saved_game(tab: BrowserTab) -> Text { tab.stored(:local, "game") else panic("nothing is saved") }
+fn saved_game(tab: BrowserTab) -> Text {
+  tab.stored(:unsent, "game") else panic("nothing is saved")
+}
 
 test "pressing Enter twice on the season's button keeps the game" {
   tab = open_tab("/")

@@ -33,7 +33,7 @@ test "a game is saved as the first release saved it" {
   tab.click("Good teapot: buy for £9")
   tab.click("Close")
   buy(tab, ["major-shopping"])
-  expect tab.stored(:local, "game") == first_release_save()
+  expect tab.stored(:unsent, "game") == first_release_save()
 }
 
 test "a save that's been edited can't collect a fee twice, or without its proof" {
@@ -52,9 +52,9 @@ test "a stale tab's move is dropped, and the tab catches up" {
   tab = open_tab("/")
   end_days(tab, 1)
   tab.click("Old Ned's shed")
-  tab.store(:local, "game", latest, is_heard: false)
+  tab.store(:unsent, "game", latest, is_heard: false)
   tab.click(css(each("#pay", "#end-day")))
-  expect tab.stored(:local, "game") == latest
+  expect tab.stored(:unsent, "game") == latest
   expect text(tab, "#today, #purse") == figures and tab.count(css("#pay")) == 0
 
   buy(tab, ["ned-shed"])
@@ -89,9 +89,9 @@ test "a stale tab doesn't clear a game that it never warned about" {
   set_time_limit(120s)
   tab = open_tab("/")
   tab.click("Season 1")
-  tab.store(:local, "game", first_release_save(), is_heard: false)
+  tab.store(:unsent, "game", first_release_save(), is_heard: false)
   tab.click("Start the season")
-  expect tab.stored(:local, "game") == first_release_save() and text(tab, "#purse") == "£26"
+  expect tab.stored(:unsent, "game") == first_release_save() and text(tab, "#purse") == "£26"
 
   tab.click("Season 1")
   expect tab.is_visible("Starting a season clears your board.")
@@ -129,11 +129,11 @@ test "after a failed save, a tab that never heard of another's move drops its fi
   end_days(tab, 1)
   tab.set_storage_full(false)
   latest = saved_text(1, nights(1) + opening()[..1] + nights(4))
-  tab.store(:local, "game", latest, is_heard: false)
+  tab.store(:unsent, "game", latest, is_heard: false)
   expect text(tab, "#today") == "Day 3 of 14"
 
   if each(false, true) { start_season(tab, 2) } else { end_days(tab, 1) }
-  expect tab.stored(:local, "game") == latest
+  expect tab.stored(:unsent, "game") == latest
   expect text(tab, "#today, #purse, .mishap") == "Day 6 of 14 | £57 | {moved_on}"
 
   end_days(tab, 1)

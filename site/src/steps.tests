@@ -6,7 +6,7 @@
 //
 // Its mole is Lady Fitch.
 import json
-import test_tabs { BrowserTab, css, open_blank_tab, wait }
+import test_tabs { BrowserTab, css, open_tab, wait }
 import ./rules/facts { Villager }
 import ./rules/moves { Move }
 
@@ -14,10 +14,11 @@ pub const unreadable = "Your saved game couldn't be read, so this is a new one."
 pub const moved_on = "This game has moved on in another tab, so that click was ignored."
 pub const unsaved = "Your changes couldn't be saved on this device."
 
+// A test can only reach `:unsent` through a page that's open.
 pub fn open_save(save: Str) -> BrowserTab {
-  tab = open_blank_tab()
-  tab.store(:local, "game", save)
-  tab.visit("/")
+  tab = open_tab("/")
+  tab.store(:unsent, "game", save, is_heard: false)
+  tab.reload()
   tab
 }
 
