@@ -42,6 +42,10 @@ morning, or at the fête. The latest deadline comes first, and ties go by title,
 If its case wasn't closed, the Gazette says that The Hidden Mastermind is still at large, whatever became
 of the mole.
 
+When any case is cold, the Gazette says above its two buttons, "13 cases went cold. Starting a season clears
+the Casebook.", or "1 case went cold." for one. Beside that, "Read the Casebook" opens the Records at the
+Casebook in the Gazette's place, and changes nothing. With no cold case, neither is there.
+
 ## The mole
 
 One villager is selling your notes to Snoop & Daughter. The season's number fixes who, whoever the
@@ -72,7 +76,7 @@ Cold cases are worked out from the moves, so an older save has its write-ups too
 A game from before the mole carries on, with its mole, its closed cases' tip-offs and the leak since day 1.
 The page from before the mole can't read a save that has an accusation or a pencil note.
 Starting a season clears the last one for good. The season's form warns of that once a move has been
-made, also after the fête. The Gazette's two buttons don't.
+made, also after the fête. The Gazette warns only of cold cases, and its two buttons work at one press.
 
 A save outlasts a killed browser. The page may reopen on an older game, and has the latest a moment later.
 A game from before this was so carries on, and is never shown again once a later one has been saved.

@@ -3,7 +3,7 @@ import test_tabs { BrowserTab, css, open_tab }
 import ./rules/facts { Villager }
 import ./rules/moves { Move }
 import ./rules/samples { opening }
-import ./steps { accuse, buy, end_days, nights, open_after, text, tip_offs }
+import ./steps { accuse, buy, end_days, nights, open_after, saved_text, text, tip_offs }
 
 with test_tabs
 
@@ -118,4 +118,67 @@ test "an unbought fact is still only named on day 14, when the mole can yet be a
   tab = open_after(opening() + nights(10))
   tab.click("Records")
   expect facts(tab, "marrows") == ["Major Bunting's grudge is still for sale. Missed", boots]
+}
+
+fn cold_warning(count: Str) -> Text { "{count} went cold. Starting a season clears the Casebook." }
+
+test "the Gazette counts the cold cases, and its button shows them and changes nothing" {
+  set_time_limit(120s)
+  moves = opening()[..7] + nights(11)
+  tab = open_after(moves)
+  expect text(tab, "dialog :is(#cold-warning p, button:not(.icon))")
+    == "{cold_warning("13 cases")} | Read the Casebook | Try this season again | On to season 2"
+  tab.click("Read the Casebook")
+  expect tab.count(css("dialog")) == 1 and tab.count(css(".pages > article")) == 7
+  expect tab.count(css(".gone-cold article")) == 13
+  tab.click("Close")
+  expect text(tab, "#purse") == "£126" and tab.stored(:unsent, "game") == saved_text(1, moves)
+
+  tab.click("Read the Gazette")
+  expect tab.is_visible(cold_warning("13 cases"))
+  (button, season) = each(("Try this season again", 1), ("On to season 2", 2))
+  tab.click(button)
+  expect tab.stored(:unsent, "game") == saved_text(season, [])
+}
+
+// These outings close all twenty cases, and the last is needed for just one.
+const perfect_outings: List<List<Str>> = [
+  ["major-grudge", "baker-grudge"],
+  ["major-shopping", "lady-shopping"],
+  ["baker-past", "ned-past"],
+  ["ned-alibi", "postmistress-alibi"],
+  ["lady-alibi", "baker-alibi"],
+  ["lady-past", "postmistress-past"],
+  ["lady-shed", "postmistress-shed"],
+  ["vicar-shopping", "baker-shopping"],
+  ["ned-grudge"],
+  ["major-alibi"],
+]
+
+test "the Gazette warns of twenty cold cases or of one, and says nothing if there are none" {
+  set_time_limit(120s)
+  (outings, solved, expected) = each(
+    (0, 0, "{cold_warning("20 cases")} | Read the Casebook"),
+    (9, 19, "{cold_warning("1 case")} | Read the Casebook"),
+    (10, 20, ""),
+  )
+  tab = open_tab("/")
+  for tags in perfect_outings[..outings] {
+    buy(tab, tags)
+    end_days(tab, 1)
+  }
+
+  end_days(tab, 14 - outings)
+  expect text(tab, "#solved") == "{solved}" and tab.is_visible("On to season 2")
+  expect text(tab, "#cold-warning > *") == expected
+}
+
+test "pressing Enter again and again on “Read the Casebook” doesn't clear the season" {
+  set_time_limit(120s)
+  tab = open_after(nights(14))
+  tab.focus("Read the Casebook")
+  for _ in 0..6 {
+    tab.press("enter")
+    expect tab.stored(:unsent, "game") == saved_text(1, nights(14))
+  }
 }

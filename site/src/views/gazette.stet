@@ -1,6 +1,7 @@
 // The front page that sums up a season.
 import ../game
 import ../rules/accounts { best_buy, purse_by_day, times_used, was_free }
+import ../rules/cold_cases { cold_cases }
 import ../rules/leak { leaked_by }
 import ../rules/rival
 import ../rules/season { last_day }
@@ -8,18 +9,26 @@ import ../rules/verdict { rank }
 import ./case_file { Ending }
 import ./folder { Folder }
 import ./purse_chart { PurseChart }
+import ./records { Records }
+
+type Reading = gazette | casebook
 
 // The paper opens by itself when the season ends.
 pub view Gazette() {
-  var is_open = true
+  var reading: Reading? = :gazette
 
-  <button class="primary" on.click={@is_open = true}>"Read the Gazette"</button>
-  if @is_open and not game.end_day.running {
-    <Folder title="The Much Meddling Gazette" on.close={@is_open = false}><FrontPage/></Folder>
+  <button class="primary" on.click={@reading = :gazette}>"Read the Gazette"</button>
+  if @reading == :gazette and not game.end_day.running {
+    <Folder title="The Much Meddling Gazette" on.close={@reading = none}>
+      <FrontPage on.read_casebook={@reading = :casebook}/>
+    </Folder>
+  } else if @reading == :casebook {
+    <Folder title="Records" on.close={@reading = none}><Records/></Folder>
   }
 }
 
-view FrontPage() {
+view FrontPage(on.read_casebook) {
+  live cold_count = cold_cases(game.agency).size
   live verdict = rank(game.agency.purse, game.rival_purse, game.agency.closures.size)
 
   <hgroup><h3>{@verdict.headline}</h3><p>{@verdict.remark}</p></hgroup>
@@ -39,6 +48,14 @@ view FrontPage() {
       </p>
     }
   </div>
+  if @cold_count > 0 {
+    <div id="cold-warning">
+      <p>
+        "{@cold_count.with_noun("case", "cases")} went cold. Starting a season clears the Casebook."
+      </p>
+      <button on.click={on.read_casebook()}>"Read the Casebook"</button>
+    </div>
+  }
   <footer>
     <button on.click={game.start(game.season_number)}>"Try this season again"</button>
     <button class="primary" on.click={game.start(game.next_season)}>
