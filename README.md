@@ -19,12 +19,6 @@ all come down to the same six people. You have £40 and fourteen days to out-ear
 On a narrow screen, a line above the cases counts those that are open, due tonight and ready to close.
 A case is in every count that fits it. String passes behind pinned facts, even when it's lit.
 
-## A question for the owner
-
-Should a cold case quote a fact that you haven't bought, while the mole is still at large? That would
-say whose card it is for nothing, and so answer tip-offs. It breaks the rule that the page gives nothing
-away, which is under "The mole". So for now the rule wins, and the write-up only names such a fact.
-
 ## Cold cases
 
 The Casebook has the solved cases, and then the cold ones under "Gone cold", a heading that waits for the
@@ -36,8 +30,9 @@ morning, or at the fête. The latest deadline comes first, and ties go by title,
 - **The nearest proof** follows, with its facts in the case's own order. It's the one that had the fewest
   missing when the deadline passed, or the first listed in a tie. Each fact that wasn't up by then is
   marked "Missed". Nothing that you buy later changes the proof or the marks.
-- **An unbought fact is only named,** as in "Major Bunting's grudge is still for sale", until you buy it,
-  catch the mole or reach the fête. Then it's written out like the others.
+- **An unbought fact is only named,** as in "You haven't asked about Old Ned's shed.", until you buy it,
+  catch the mole or reach the fête. Then it's written out like the others. Quoting it sooner would answer
+  tip-offs for nothing.
 
 If its case wasn't closed, the Gazette says that The Hidden Mastermind is still at large, whatever became
 of the mole.

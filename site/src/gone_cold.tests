@@ -8,6 +8,7 @@ import ./steps { accuse, buy, end_days, nights, open_after, saved_text, text, ti
 with test_tabs
 
 const grudge = "Major Bunting broods on one thing: twelve pantomimes as the back of the horse."
+const unasked = "You haven't asked about Major Bunting's grudge."
 const boots = "Lady Fitch last bought boots with the soles on backward."
 
 // The first six moves of the opening end on the morning of day 4, when the marrows have gone cold.
@@ -105,9 +106,18 @@ test "with nothing bought, all twenty go cold and every fact is missed, until th
   expect not tab.is_visible("Gone cold") and tab.count(css(".pages article")) == 0
 }
 
+test "an unbought fact is only named until it's bought, and is missed either way" {
+  tab = open_after(three_days())
+  tab.click("Records")
+  expect facts(tab, "marrows") == ["{unasked} Missed", boots]
+  tab.click("Close")
+  buy(tab, ["major-grudge"])
+  tab.click("Records")
+  expect facts(tab, "marrows") == ["{grudge} Missed", boots]
+}
+
 test "an unbought fact is only named until the mole is caught, whoever else is accused" {
-  (villager, expected) =
-    each((Villager.ned, "Major Bunting's grudge is still for sale."), (Villager.lady, grudge))
+  (villager, expected) = each((Villager.ned, unasked), (Villager.lady, grudge))
   tab = open_after(opening())
   accuse(tab, villager)
   tab.click("Records")
@@ -117,7 +127,7 @@ test "an unbought fact is only named until the mole is caught, whoever else is a
 test "an unbought fact is still only named on day 14, when the mole can yet be accused" {
   tab = open_after(opening() + nights(10))
   tab.click("Records")
-  expect facts(tab, "marrows") == ["Major Bunting's grudge is still for sale. Missed", boots]
+  expect facts(tab, "marrows") == ["{unasked} Missed", boots]
 }
 
 fn cold_warning(count: Str) -> Text { "{count} went cold. Starting a season clears the Casebook." }

@@ -80,7 +80,7 @@ view ColdCase(case: Case) {
           if quotable_fact(game.agency, question) is some(fact) {
             {sentence(fact)}
           } else {
-            "{question.title()} is still for sale."
+            "You haven't asked about {question.title()}."
           }
           if was_missed(game.agency, case, question) { " " <b class="missed">"Missed"</b> }
         </li>
