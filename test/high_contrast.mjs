@@ -1,5 +1,6 @@
 #!/usr/bin/env node
-// In light and dark high contrast, a picked tag is as easy to read as any other, and looks picked.
+// In light and dark high contrast, all of the page's words can be read, whatever is pressed. A picked
+// tag is as easy to read as any other, and looks picked.
 import { deepStrictEqual, ok } from "node:assert"
 import { expectSoon, launch, newProfile, sleep } from "./support/chromium.mjs"
 
@@ -44,6 +45,31 @@ async function checkPickedTags(tab) {
   }
 }
 
+// Plays on to the fête, and on the way presses each kind of button that stays pressed.
+async function checkEveryScreen(tab) {
+  const faint = new Set()
+  async function visit(...clicks) {
+    for (const target of clicks) await tab.click(target)
+    for (const { words, contrast } of await contrastsOf(tab, "body :not(svg *)")) {
+      if (contrast < 7) faint.add(words)
+    }
+  }
+
+  const [night, close] = ["#end-day", "dialog [aria-label=Close]"]
+  const folder = position => `nav > :nth-child(${position})`
+  await visit()
+  await visit("#pay", night, "#tag-major-shopping", "#tag-lady-shopping", "#pay", night)
+  await visit("#tag-ned-alibi", "#tag-postmistress-alibi", "#pay", night)
+  await visit("#tag-vicar-grudge", "#tag-baker-grudge", "#pay", night)
+  await visit(folder(2), "dialog [aria-label^='Party line']")
+  await visit(close, "#suspect-ned button", "#tag-ned-shed", "#tag-ned-past")
+  await visit(folder(1), "dialog [aria-label='Accuse Old Ned']")
+  for (const position of [3, 4, 5]) await visit(close, folder(position))
+  await visit(close, ...Array(10).fill(night))
+  await visit("#cold-warning button")
+  deepStrictEqual([...faint], [])
+}
+
 for (const scheme of ["light", "dark"]) {
   const browser = launch(newProfile())
   const tab = await browser.open()
@@ -51,5 +77,6 @@ for (const scheme of ["light", "dark"]) {
     features: [{ name: "forced-colors", value: "active" }, { name: "prefers-color-scheme", value: scheme }],
   })
   await checkPickedTags(tab)
+  await checkEveryScreen(tab)
   await browser.quit()
 }
