@@ -18,6 +18,7 @@ all come down to the same six people. You have £40 and fourteen days to out-ear
 
 On a narrow screen, a line above the cases counts those that are open, due tonight and ready to close.
 A case is in every count that fits it. String passes behind pinned facts, even when it's lit.
+In high contrast, a picked tag or a chosen suspect's button keeps the others' colors, and has a thick border.
 
 ## Cold cases
 
@@ -199,6 +200,8 @@ These are **only tested**:
 - Picking tags, the prices and badges on tags, the hints, the party line, the rival, and which
   verdict a purse earns.
 - Pressing a button once too often, by key or by finger, doesn't clear a game or accuse anyone.
+- In light and dark high contrast, the page's words have a contrast of 7 to 1 or better, and a picked tag's
+  have as much as any other's.
 - The keyboard can light the string of a fact or an open case, and read what any tooltip says.
 - Saving: the stored text, an earlier page's save, a damaged or edited one, and a killed browser. Random runs
   of moves, failed saves, reloads and other tabs' changes are compared with a model. The game that a tab

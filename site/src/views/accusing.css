@@ -13,6 +13,10 @@ figcaption { margin: 0; color: var(--ink); font-size: .82em; font-weight: 700; l
 .outcome.caught { border-color: var(--string) }
 .reply { font-style: italic }
 
+@media (forced-colors: active) {
+  .choose[aria-pressed=true] { forced-color-adjust: auto; border: 4px solid Highlight; color: ButtonText }
+}
+
 @media (max-width: 700px) {
   .lineup { gap: 3px; font-size: 12px }
   figure { grid-template-rows: 4em 2.2em; padding: 2px 2px 0 }

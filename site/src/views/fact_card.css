@@ -76,6 +76,11 @@
   from { transform: rotateY(90deg) scale(1.5); opacity: 0 }
 }
 
+/* Stet's look would keep the yellow, and put the system's color for highlighted text on it. */
+@media (forced-colors: active) {
+  .tag[aria-pressed=true] { forced-color-adjust: auto; border: .4em solid Highlight; color: ButtonText }
+}
+
 @media (max-width: 560px) {
   .tag { inset: 11% 11% 14%; font-size: 1.15em }
   .clients { right: -.45em }
