@@ -198,6 +198,18 @@ test "nor do they with three facts' notes and the news of a tip-off" {
   expect_rows_clear(tab)
 }
 
+test "nor do all three messages at once" {
+  set_time_limit(5m)
+  (width, height) = each((320, 568), (740, 360), (1280, 800))
+  tab = open_save("oops")
+  tab.resize(width, height)
+  tab.store(:unsent, "game", save_of(1, nights(3)), is_heard: false)
+  end_days(tab, 1)
+  tab.store(:unsent, "game", "oops")
+  expect mishaps(tab) == [unreadable, moved_on, unsaved]
+  expect_buttons_clear(tab, width, height, message_count: 3)
+}
+
 fn expect_buttons_clear(tab: BrowserTab, width: Int, height: Int, message_count: Int = 2) {
   messages = tab.bounding_boxes(css(".mishap"))
   buttons = tab.bounding_boxes(css(".desk button"))
