@@ -75,7 +75,7 @@ Starting a season clears the last one for good. The season's form warns of that 
 made, also after the fête. The Gazette warns only of cold cases, and its two buttons work at one press.
 
 A save outlasts a killed browser. The page may reopen on an older game, and has the latest a moment later.
-A game from before this was so carries on, and is never shown again once a later one has been saved.
+A game that an earlier page saved carries on where it was left, and never replaces a later one.
 
 If a save fails, the tab keeps its moves, and saves them with its next move once there's room, even if the
 room was made by clearing the site's storage. But if another tab changes the saved game first, that one wins.
@@ -89,8 +89,8 @@ dropped click, and reports an unreadable save again if it's still there. That te
 without losing a click.
 
 A third message, "Your changes couldn't be saved on this device.", is up for just as long as the game that
-the tab shows isn't saved, whether a save failed or the saved text was spoiled. None of the three can be dismissed. An open folder repeats them, since it may
-cover the notepad.
+the tab shows isn't saved, whether a save failed or the saved text was spoiled. None of the three can be
+dismissed. An open folder repeats them, since it may cover the notepad.
 
 These limits remain, and the page doesn't warn of them:
 
@@ -101,8 +101,8 @@ These limits remain, and the page doesn't warn of them:
 - Browsers have no lock on their storage, so if two tabs save within a few milliseconds, one move may be lost.
 - A tab that's still open on an older page doesn't follow this one, and once this page has saved, that tab's
   moves are ignored.
-- A tab that's frozen in the background learns what became of its save only at its next move. If other tabs
-  have by then come back to the very game that it last saved, it hasn't missed anything.
+- A tab that was frozen in the background may not notice a change to the saved game until its next move.
+  If other tabs have by then come back to the very game that it last found saved, it notices nothing.
 
 ## Running it
 
@@ -200,8 +200,8 @@ These are **only tested**:
 - Picking tags, the prices and badges on tags, the hints, the party line, the rival, and which
   verdict a purse earns.
 - Pressing a button once too often, by key or by finger, doesn't clear a game or accuse anyone.
-- In light and dark high contrast, the page's words have a contrast of 7 to 1 or better, and a picked tag's
-  have as much as any other's.
+- In light and dark high contrast, the words on the board and in the folders have a contrast of 7 to 1 or
+  better through one season, and a picked tag's have as much as any other's.
 - The keyboard can light the string of a fact or an open case, and read what any tooltip says.
 - Saving: the stored text, an earlier page's save, a damaged or edited one, and a killed browser. Random runs
   of moves, failed saves, reloads and other tabs' changes are compared with a model. The game that a tab
@@ -223,6 +223,7 @@ The page uses Stet's look, icons, dialog, tabs, tooltips and data_table. It leav
 that might seem to fit:
 
 - toasts would cover a case, so news goes on the notepad, where it also lasts through a reload.
+- storage's `slot` stops taking in other tabs' games once a save has failed, so game.stet uses `Storage`.
 - zoomable isn't needed, since the board rearranges itself to fit a phone.
 - menus would hide five buttons that fit in plain view.
 - dialog's `confirm` would go on quoting a reward after another tab had ended the day, so an accusation is
