@@ -101,6 +101,24 @@ test "two wrong accusations empty the purse, and the mole is caught on day 6" {
   ]
 }
 
+test "after a wrong accusation, the next day's reward is quoted before and after choosing" {
+  stakes = "If you're right, the reward is £50. If you're wrong, you pay £30 in damages."
+  tab = open_after(opening())
+  expect text(tab, "#today, #purse, #solved") == "Day 4 of 14 | £60 | 5"
+  accuse(tab, :ned)
+  end_days(tab, 1)
+  tab.click("The mole")
+  expect text(tab, ".stakes") == "You may accuse one villager today. {stakes}"
+  tab.click("Accuse Reverend Pew")
+  expect text(tab, ".stakes") == "Is Reverend Pew the mole? {stakes}"
+}
+
+test "when today's accusation has emptied the purse, the folder gives only the first reason" {
+  tab = open_after(opening() + [Move.accuse(:ned)] + nights(1))
+  accuse(tab, :vicar)
+  expect text(tab, "#purse") == "£0" and offer(tab) == ("You can accuse only once a day.", [])
+}
+
 test "the mole can be caught on day 14, and not after it" {
   tab = open_after(opening() + nights(10))
   if each(true, false) {

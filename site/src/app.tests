@@ -1,5 +1,5 @@
 import test_tabs { css, open_tab }
-import ./steps { buy, end_days, text }
+import ./steps { buy, buy_fitting, end_days, text }
 
 with test_tabs
 
@@ -32,6 +32,20 @@ test "an outing is quoted, paid for once, and pinned up" {
   expect text(tab, "#purse") == "£28"
   expect tab.count(css(".fact")) == 2 and tab.count(css(".notes li")) == 2
   expect tab.is_disabled("Old Ned's shed")
+}
+
+test "a plan names each question, and each case that it would prove" {
+  tab = open_tab("/")
+  buy(tab, ["major-shopping"])
+  end_days(tab, 1)
+  tab.click("Lady Fitch's past")
+  tab.click("Mrs Crumb's past")
+  expect tab.texts(css(".notepad :is(h2, p, button)")) == [
+    "Visit the Gazette cellar",
+    "Ask about Lady Fitch's past and Mrs Crumb's past. "
+      + "That proves The Missing Marrows (£14) and The Stolen Tuba (£16).",
+    "Pay £16",
+  ]
 }
 
 test "picks can be put back, and don't outlast the day" {
@@ -111,6 +125,15 @@ test "a bicycle makes room for a third question, and a telephone counts future c
   expect tab.count(css(".fact")) == 3 and text(tab, "#purse") == "£8"
   tab.click("Fittings")
   expect tab.is_disabled("Good teapot: buy for £9")
+}
+
+test "with the party line, a tag's tooltip counts the future cases exactly" {
+  tab = open_tab("/")
+  buy_fitting(tab, "Party line")
+  expect tab.attribute("Reverend Pew's shed", "data-tip")
+    == "£11. Wanted by 0 clients now, and 1 future case."
+  expect tab.attribute("Major Bunting's alibi", "data-tip")
+    == "£5. Wanted by 0 clients now, and 4 future cases."
 }
 
 test "the notes for beginners give way to cases, and can be read again" {

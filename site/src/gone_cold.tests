@@ -50,6 +50,37 @@ test "a write-up has the ending and the nearest proof, earns nothing, and lasts 
   }
 }
 
+// The outline and the color of each shape in a portrait.
+fn drawing(tab: BrowserTab, portrait: Str) -> List<(Text?, Text?)> {
+  var shapes = List<(Text?, Text?)>()
+  for position in 1..=tab.count(css("{portrait} > *")) {
+    shape = css("{portrait} > :nth-child({position})")
+    shapes.push((tab.attribute(shape, "d"), tab.attribute(shape, "fill")))
+  }
+
+  shapes
+}
+
+test "a write-up's portrait matches its culprit's photograph on the board" {
+  tab = open_tab("/")
+  end_days(tab, 3)
+  lady = drawing(tab, "#suspect-lady .photo svg")
+  baker = drawing(tab, "#suspect-baker .photo svg")
+  expect lady != baker
+  tab.click("Records")
+  expect drawing(tab, "#cold-marrows .ending > svg") == lady
+  expect drawing(tab, "#cold-trophies .ending > svg") == baker
+}
+
+test "the news has cold cases in the order that they arrived, and the Casebook goes by title" {
+  tab = open_tab("/")
+  end_days(tab, 7)
+  expect tab.texts(css(".notepad p"))[0]
+    == "“The Shrinking Maypole” and “The Dapper Scarecrow” went cold. 1 new client has called."
+  tab.click("Records")
+  expect tab.texts(css(".gone-cold h4"))[..2] == ["The Dapper Scarecrow", "The Shrinking Maypole"]
+}
+
 test "finishing another proof too late changes neither the nearest proof nor what was missed" {
   set_time_limit(120s)
   tab = open_after(three_days())

@@ -67,6 +67,15 @@ test "choosing a season warns first, and changes nothing until it's confirmed" {
   expect tab.value("Season number") == "1"
 }
 
+test "the Gazette goes on from season 9999 to season 1" {
+  set_time_limit(120s)
+  tab = open_save(saved_text(9999, []))
+  end_days(tab, 14)
+  expect tab.texts(css("dialog button")).last() == "On to season 1"
+  tab.click("On to season 1")
+  expect text(tab, "#today, #purse") == "Day 1 of 14 | £40" and tab.is_visible("Season 1")
+}
+
 test "the Gazette names a mastermind who is caught on the very last day" {
   set_time_limit(120s)
   tab = open_tab("/")

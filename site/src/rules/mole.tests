@@ -47,6 +47,9 @@ test "each villager is the mole about equally often, whoever the culprits are" {
   }
 }
 
+// test/photographs.mjs compares these two seasons.
+expect deal(1).plot.mole == :lady and deal(2).plot.mole == :postmistress
+
 // A saved accusation is only a name, so a change here would turn a catch into damages.
 test "all 9,999 seasons have the mole and the tip-offs that they always had" {
   set_time_limit(120s)
