@@ -4,7 +4,8 @@ import ./rules/facts { Villager }
 import ./rules/moves { Move }
 import ./rules/samples { opening }
 import ./steps {
-  accuse, buy, end_days, nights, open_after, open_save, play_three_days, saved_text, text,
+  accuse, buy, end_days, nights, open_after, play_three_days, saved_text, store_save, stored_save,
+  text,
 }
 
 with test_tabs
@@ -46,7 +47,7 @@ test "choosing a villager shows the stakes, and nothing happens until it's confi
     == "Is {villager.title} the mole? If you're right, the reward is £55. "
       + "If you're wrong, you pay £30 in damages."
   tab.click("Not yet")
-  expect tab.count(css(".answers")) == 0 and tab.stored(:unsent, "game") == saved_text(1, opening())
+  expect tab.count(css(".answers")) == 0 and stored_save(tab) == saved_text(opening())
 }
 
 test "catching the mole earns the reward and a confession, even if they're crossed off" {
@@ -146,7 +147,7 @@ test "an accused villager's facts stay for sale at the same prices" {
 
 test "the reward and the stopped leak both count in the verdict" {
   set_time_limit(120s)
-  tab = open_save(saved_text(220, []))
+  tab = open_after([], season: 220)
   for tag in "vicar-grudge lady-alibi postmistress-grudge lady-shopping major-past".words() {
     buy(tab, [tag])
     end_days(tab, 1)
@@ -174,10 +175,10 @@ test "two tabs that are both about to accuse the mole are paid once" {
 
 test "a stale tab's accusation isn't made at stakes that it never showed" {
   tab = open_after(opening())
-  latest = saved_text(1, opening() + nights(1))
-  tab.store(:unsent, "game", latest, is_heard: false)
+  latest = saved_text(opening() + nights(1))
+  store_save(tab, latest, is_heard: false)
   accuse(tab, :lady)
-  expect tab.stored(:unsent, "game") == latest and tab.count(css(".notepad .mishap")) == 1
+  expect stored_save(tab) == latest and tab.count(css(".notepad .mishap")) == 1
   accuse(tab, :lady)
   expect text(tab, "#purse") == "£110" and tab.count(css(".mishap")) == 0
 }

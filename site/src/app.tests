@@ -1,5 +1,5 @@
 import test_tabs { css, open_tab }
-import ./steps { buy, buy_fitting, end_days, text }
+import ./steps { buy, buy_fitting, end_days, open_save, text }
 
 with test_tabs
 
@@ -90,9 +90,7 @@ test "two tabs that pick the same fact pay for it once" {
 }
 
 test "a damaged save starts a fresh game" {
-  tab = open_tab("/")
-  tab.store(:unsent, "game", `{"season": -4, "moves": []}`)
-  tab.reload()
+  tab = open_save(`{"season": -4, "moves": []}`)
   buy(tab, ["ned-shed"])
   expect text(tab, "#purse") == "£35"
 }

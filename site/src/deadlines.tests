@@ -1,6 +1,6 @@
 // What the board says of a proof has to allow for the outings that are left.
 import test_tabs { css, open_tab }
-import ./steps { buy, buy_fitting, end_days, open_save, text }
+import ./steps { buy, buy_fitting, end_days, nights, open_after, text }
 
 with test_tabs
 
@@ -39,7 +39,7 @@ test "a teapot cuts a proof's price only if there's time for the interviews" {
 }
 
 test "a bicycle brings three sheds back within reach" {
-  tab = open_save(`{"season":2,"moves":[]}`)
+  tab = open_after([], season: 2)
   end_days(tab, 2)
   expect text(tab, "#case-marrows .to-go") == "Too late | Too late | Too late"
   buy_fitting(tab, "Bicycle")
@@ -48,7 +48,7 @@ test "a bicycle brings three sheds back within reach" {
 
 test "a row of four faces has room to say that it's too late" {
   set_time_limit(120s)
-  tab = open_save(`{"season":1,"moves":[` + List.filled(13, `"end_day"`).join(",") + `]}`)
+  tab = open_after(nights(13))
   expect text(tab, "#case-mastermind .to-go") == "Too late | Too late | Too late"
   for width in [320, 768, 1000, 1280, 1920] {
     tab.resize(width, 800)

@@ -1,7 +1,10 @@
 // Earlier pages kept the game in `:local`, where people's browsers still have it.
 import test_tabs { BrowserTab, css, open_blank_tab }
-import ./rules/samples { opening }
-import ./steps { end_days, moved_on, nights, saved_text, start_season, text, unreadable, unsaved }
+import ./rules/samples { three_days }
+import ./steps {
+  end_days, moved_on, nights, saved_text, start_season, store_save, stored_save, text, unreadable,
+  unsaved,
+}
 
 with test_tabs
 
@@ -12,12 +15,10 @@ fn open_earlier_save(save: Str) -> BrowserTab {
   tab
 }
 
-fn three_days() -> Text { saved_text(1, opening()[..6]) }
-
 fn figures(tab: BrowserTab) -> Text { text(tab, "#today, #purse, nav > :last-child, .mishap") }
 
 test "an earlier page's game carries on, and doesn't come back after a move or a new season" {
-  tab = open_earlier_save(three_days())
+  tab = open_earlier_save(saved_text(three_days()))
   expect text(tab, "#today, #purse, #solved, .mishap") == "Day 4 of 14 | £57 | 4"
   end_days(tab, 1)
   tab.reload()
@@ -29,21 +30,21 @@ test "an earlier page's game carries on, and doesn't come back after a move or a
 }
 
 test "it isn't copied as the page opens, so a later game that a crash took can still return" {
-  tab = open_earlier_save(three_days())
-  expect tab.stored(:unsent, "game") is none
-  tab.store(:unsent, "game", saved_text(1, nights(10)))
+  tab = open_earlier_save(saved_text(three_days()))
+  expect stored_save(tab) is none
+  store_save(tab, saved_text(nights(10)))
   expect figures(tab) == "Day 11 of 14 | £70 | Season 1"
 }
 
 test "it doesn't stand in for a later save that can't be read" {
-  tab = open_earlier_save(three_days())
-  tab.store(:unsent, "game", each("oops", ""))
+  tab = open_earlier_save(saved_text(three_days()))
+  store_save(tab, each("oops", ""))
   tab.reload()
   expect figures(tab) == "Day 1 of 14 | £40 | Season 1 | {unreadable}"
 }
 
 test "it's still there if the first move can't be saved" {
-  tab = open_earlier_save(three_days())
+  tab = open_earlier_save(saved_text(three_days()))
   tab.set_storage_full(true)
   end_days(tab, 1)
   expect figures(tab) == "Day 5 of 14 | £60 | Season 1 | {unsaved}"
@@ -61,15 +62,15 @@ test "one that can't be read is reported until a move is saved, and is then set 
 }
 
 test "a tab on an earlier page counts as another tab, but only until this page has saved" {
-  tab = open_earlier_save(three_days())
-  tab.store(:local, "game", saved_text(1, nights(5)), is_heard: false)
+  tab = open_earlier_save(saved_text(three_days()))
+  tab.store(:local, "game", saved_text(nights(5)), is_heard: false)
   end_days(tab, 1)
   expect figures(tab) == "Day 6 of 14 | £55 | Season 1 | {moved_on}"
-  tab.store(:local, "game", saved_text(1, nights(6)))
+  tab.store(:local, "game", saved_text(nights(6)))
   expect text(tab, "#today") == "Day 7 of 14"
 
   end_days(tab, 1)
-  tab.store(:local, "game", three_days())
+  tab.store(:local, "game", saved_text(three_days()))
   for _ in 0..2 {
     expect figures(tab) == "Day 8 of 14 | £61 | Season 1"
     tab.reload()

@@ -1,9 +1,10 @@
 // The Casebook's write-ups of cold cases, in season 1.
 import test_tabs { BrowserTab, css, open_tab }
 import ./rules/facts { Villager }
-import ./rules/moves { Move }
-import ./rules/samples { opening }
-import ./steps { accuse, buy, end_days, nights, open_after, saved_text, text, tip_offs }
+import ./rules/samples { opening, three_days, up_to_fourth_outing, up_to_third_outing }
+import ./steps {
+  accuse, buy, end_days, nights, open_after, saved_text, stored_save, text, tip_offs,
+}
 
 with test_tabs
 
@@ -11,13 +12,10 @@ const grudge = "Major Bunting broods on one thing: twelve pantomimes as the back
 const unasked = "You haven't asked about Major Bunting's grudge."
 const boots = "Lady Fitch last bought boots with the soles on backward."
 
-// The first six moves of the opening end on the morning of day 4, when the marrows have gone cold.
-fn three_days() -> List<Move> { opening()[..6] }
-
 fn facts(tab: BrowserTab, story: Str) -> List<Text> { tab.texts(css("#cold-{story} li")) }
 
 test "a case that's due tonight is written up in the morning, and not before" {
-  tab = open_after(opening()[..5])
+  tab = open_after(up_to_third_outing())
   expect text(tab, "#case-marrows .deadline") == "Due tonight"
   tab.click("Records")
   expect text(tab, ".pages h3") == "The Stolen Tuba | The Swapped Trophies"
@@ -92,7 +90,7 @@ test "finishing another proof too late changes neither the nearest proof nor wha
 }
 
 test "at the fête, the cold cases follow the solved ones, each with its nearest proof" {
-  tab = open_after(opening()[..7] + nights(11))
+  tab = open_after(up_to_fourth_outing() + nights(11))
   tab.click("Close")
   expect text(tab, "#purse") == "£126"
   tab.click("Records")
@@ -165,7 +163,7 @@ fn cold_warning(count: Str) -> Text { "{count} went cold. Starting a season clea
 
 test "the Gazette counts the cold cases, and its button shows them and changes nothing" {
   set_time_limit(120s)
-  moves = opening()[..7] + nights(11)
+  moves = up_to_fourth_outing() + nights(11)
   tab = open_after(moves)
   expect text(tab, "dialog :is(#cold-warning p, button:not(.icon))")
     == "{cold_warning("13 cases")} | Read the Casebook | Try this season again | On to season 2"
@@ -173,13 +171,13 @@ test "the Gazette counts the cold cases, and its button shows them and changes n
   expect tab.count(css("dialog")) == 1 and tab.count(css(".pages > article")) == 7
   expect tab.count(css(".gone-cold article")) == 13
   tab.click("Close")
-  expect text(tab, "#purse") == "£126" and tab.stored(:unsent, "game") == saved_text(1, moves)
+  expect text(tab, "#purse") == "£126" and stored_save(tab) == saved_text(moves)
 
   tab.click("Read the Gazette")
   expect tab.is_visible(cold_warning("13 cases"))
   (button, season) = each(("Try this season again", 1), ("On to season 2", 2))
   tab.click(button)
-  expect tab.stored(:unsent, "game") == saved_text(season, [])
+  expect stored_save(tab) == saved_text([], season: season)
 }
 
 // These outings close all twenty cases, and the last is needed for just one.
@@ -220,6 +218,6 @@ test "pressing Enter again and again on “Read the Casebook” doesn't clear th
   tab.focus("Read the Casebook")
   for _ in 0..6 {
     tab.press("enter")
-    expect tab.stored(:unsent, "game") == saved_text(1, nights(14))
+    expect stored_save(tab) == saved_text(nights(14))
   }
 }

@@ -1,7 +1,9 @@
 // Whatever befalls the browser's storage, and in any order, a tab keeps the right game, and says so
 // just when that game isn't saved.
 import test_tabs { BrowserTab, css, open_tab }
-import ./steps { end_days, moved_on, nights, saved_text, start_season, text, unsaved }
+import ./steps {
+  end_days, moved_on, nights, saved_text, start_season, store_save, stored_save, text, unsaved,
+}
 
 with test_tabs
 
@@ -28,7 +30,7 @@ fn Stored.as_text(self) -> Text? {
   match self {
     :nothing => none
     :spoiled => "oops"
-    :game(game) => saved_text(game.season, nights(game.days_ended))
+    :game(game) => saved_text(nights(game.days_ended), season: game.season)
   }
 }
 
@@ -95,7 +97,7 @@ fn take_step(tab: BrowserTab, edit model: Model, step: Step) {
 
       // A browser tells other tabs only of a change.
       if latest == model.stored { return }
-      tab.store(:unsent, "game", latest.as_text(), is_heard: is_heard)
+      store_save(tab, latest.as_text(), is_heard: is_heard)
       model.stored = latest
       if is_heard { model.look() }
     }
@@ -111,7 +113,7 @@ fn expect_as_modeled(steps: [Step]) {
   var model = Model {}
   for step in steps {
     take_step(tab, edit model, step)
-    expect tab.stored(:unsent, "game") == model.stored.as_text()
+    expect stored_save(tab) == model.stored.as_text()
     expect text(tab, "#today, nav > :last-child")
       == "Day {model.shown().days_ended + 1} of 14 | Season {model.shown().season}"
     messages = tab.texts(css(".notepad .mishap"))

@@ -1,21 +1,16 @@
 // The notepad owns up when a save fails, or a save or a click is dropped.
 import test_tabs { BoundingBox, BrowserTab, css, open_tab, wait }
-import ./rules/facts { Question, Topic, Villager }
+import ./rules/facts { Topic }
 import ./rules/moves { Move }
-import ./rules/samples { opening }
-import ./steps { buy, end_days, moved_on, open_save, saved_text, text, unreadable, unsaved }
+import ./rules/samples { first_outing, neds_shed, opening, visit }
+import ./steps {
+  buy, end_days, moved_on, nights, open_after, open_save, saved_text, store_save, stored_save, text,
+  unreadable, unsaved,
+}
 
 with test_tabs
 
-const neds_shed = `{"follow":[{"interview":"ned"},[{"villager":"ned","topic":"shed"}]]}`
-
-const two_pasts = `{"follow":[{"archive":"past"},[{"villager":"vicar","topic":"past"},{"villager":"baker","topic":"past"}]]}`
-
-fn nights(count: Int) -> List<Text> { List.filled(count, `"end_day"`) }
-
-fn save_of(season: Int, moves: [Text]) -> Text {
-  `{"season":` + "{season}" + `,"moves":[` + moves.join(",") + `]}`
-}
+const ask_ned = Move.follow(:interview(:ned), [neds_shed])
 
 fn mishaps(tab: BrowserTab) -> List<Text> { tab.texts(css(".notepad .mishap")) }
 
@@ -31,7 +26,7 @@ test "a save that can't be read is reported until a move is made" {
 
 test "a stale tab says that its click was ignored, until the next one counts" {
   tab = open_tab("/")
-  tab.store(:unsent, "game", save_of(1, [neds_shed]), is_heard: false)
+  store_save(tab, saved_text([ask_ned]), is_heard: false)
   end_days(tab, 1)
   expect text(tab, "#today, #purse") == "Day 1 of 14 | £35"
   expect tab.count(css("#place-ned-shed .fact")) == 1 and mishaps(tab) == [moved_on]
@@ -64,40 +59,40 @@ fn make(tab: BrowserTab, click: Click) {
   }
 }
 
-fn ready_for(click: Click) -> Text {
-  save_of(1, match click {
-    :collect => [two_pasts]
+fn ready_for(click: Click) -> List<Move> {
+  match click {
+    :collect => first_outing()
     :try_again | :next_season => nights(14)
     else => nights(1)
-  })
+  }
 }
 
 test "each click either changes the game and clears the notepad, or is reported" {
   set_time_limit(120s)
   click = each(Click.all)
-  ready = ready_for(click)
-  tab = open_save(ready)
+  ready = saved_text(ready_for(click))
+  tab = open_after(ready_for(click))
   expect mishaps(tab).is_empty()
 
   // The other tab is in the morning, back from its outing, or at the fête.
-  latest = save_of(1, each(nights(2), [neds_shed], [neds_shed] + nights(14)))
-  tab.store(:unsent, "game", latest, is_heard: false)
+  latest = saved_text(each(nights(2), [ask_ned], [ask_ned] + nights(14)))
+  store_save(tab, latest, is_heard: false)
   make(tab, click)
-  expect tab.stored(:unsent, "game") == latest and mishaps(tab) == [moved_on]
+  expect stored_save(tab) == latest and mishaps(tab) == [moved_on]
 
   // Neither time nor catching up with the other tab is a move of this one's.
-  tab.store(:unsent, "game", ready)
+  store_save(tab, ready)
   wait(1m)
   expect mishaps(tab) == [moved_on]
 
   make(tab, click)
-  expect tab.stored(:unsent, "game") != ready and mishaps(tab).is_empty()
+  expect stored_save(tab) != ready and mishaps(tab).is_empty()
 }
 
 test "each click whose save fails is warned of, until one is saved" {
   set_time_limit(120s)
   click = each(Click.all)
-  tab = open_save(ready_for(click))
+  tab = open_after(ready_for(click))
   tab.set_storage_full(true)
   make(tab, click)
   expect mishaps(tab) == [unsaved]
@@ -122,7 +117,7 @@ test "any save that can't be read is reported, until a move or a new season, sav
 
 test "a dropped click isn't a move, so both messages can be up at once" {
   tab = open_save("oops")
-  tab.store(:unsent, "game", save_of(1, nights(1)), is_heard: false)
+  store_save(tab, saved_text(nights(1)), is_heard: false)
   make(tab, :pay)
   expect mishaps(tab) == [unreadable, moved_on]
   make(tab, :pay)
@@ -141,11 +136,11 @@ test "a first visit says nothing, and nor does a tab that catches up by itself" 
 }
 
 test "a tab whose save is spoiled keeps its own game, and calls it unsaved but not new" {
-  tab = open_save(save_of(1, nights(1)))
-  tab.store(:unsent, "game", "oops")
+  tab = open_after(nights(1))
+  store_save(tab, "oops")
   expect text(tab, "#today") == "Day 2 of 14" and mishaps(tab) == [unsaved]
   end_days(tab, 1)
-  expect tab.stored(:unsent, "game") == save_of(1, nights(2)) and mishaps(tab).is_empty()
+  expect stored_save(tab) == saved_text(nights(2)) and mishaps(tab).is_empty()
   expect tab.stored(:unsent, "game.unread") == "oops"
 }
 
@@ -160,13 +155,12 @@ fn lies_within(box: BoundingBox, width: Int, height: Int) -> Bool {
 test "the messages hide no button, on a phone or a laptop" {
   set_time_limit(5m)
   (width, height) = each((320, 568), (740, 360), (1280, 800))
-  sheds = ["major", "vicar", "lady"].map(name => `{"topic":"shed","villager":"` + name + `"}`)
-  outing = `{"follow":[{"archive":"shed"},[` + sheds.join(",") + `]]}`
+  outing: List<Move> = [:install(:bicycle), visit(:shed, [:major, :vicar, :lady])]
   has_been_out = each(false, true)
   tab = open_save("oops")
   tab.resize(width, height)
-  moves = if has_been_out { nights(3) + [`{"install":"bicycle"}`, outing] } else { nights(3) }
-  tab.store(:unsent, "game", save_of(1, moves), is_heard: false)
+  moves = if has_been_out { nights(3) + outing } else { nights(3) }
+  store_save(tab, saved_text(moves), is_heard: false)
   end_days(tab, 1)
   expect tab.count(css(".notes li")) == if has_been_out { 3 } else { 0 }
   expect_buttons_clear(tab, width, height)
@@ -181,16 +175,15 @@ test "the messages hide no button, on a phone or a laptop" {
 test "nor do they with three facts' notes and the news of a tip-off" {
   set_time_limit(5m)
   (width, height) = each((320, 568), (740, 360))
-  sheds = [Villager.major, :lady, :ned].map(villager => Question { villager, topic: :shed })
   day_5: List<Move> = [
     :end_day,
     :install(:bicycle),
-    :follow(:archive(:shed), sheds),
+    visit(:shed, [:major, :lady, :ned]),
     :close(:scones),
   ]
   tab = open_save("oops")
   tab.resize(width, height)
-  tab.store(:unsent, "game", saved_text(1, opening() + day_5), is_heard: false)
+  store_save(tab, saved_text(opening() + day_5), is_heard: false)
   end_days(tab, 1)
   expect tab.count(css(".notes li, .tip-off-news")) == 4
   expect_buttons_clear(tab, width, height)
@@ -203,9 +196,9 @@ test "nor do all three messages at once" {
   (width, height) = each((320, 568), (740, 360), (1280, 800))
   tab = open_save("oops")
   tab.resize(width, height)
-  tab.store(:unsent, "game", save_of(1, nights(3)), is_heard: false)
+  store_save(tab, saved_text(nights(3)), is_heard: false)
   end_days(tab, 1)
-  tab.store(:unsent, "game", "oops")
+  store_save(tab, "oops")
   expect mishaps(tab) == [unreadable, moved_on, unsaved]
   expect_buttons_clear(tab, width, height, message_count: 3)
 }
@@ -236,7 +229,7 @@ test "on a phone, Fittings says that a purchase was ignored, until the next one 
   tab.resize(390, 800)
   tab.click("Fittings")
   expect in_folder(tab).is_empty()
-  tab.store(:unsent, "game", save_of(1, [neds_shed]), is_heard: false)
+  store_save(tab, saved_text([ask_ned]), is_heard: false)
   tab.click("Bicycle: buy for £5")
   expect text(tab, "#purse") == "£35" and tab.count(css(".owned")) == 0
   expect in_folder(tab) == [moved_on]
@@ -247,7 +240,7 @@ test "on a phone, Fittings says that a purchase was ignored, until the next one 
 test "every folder repeats both messages" {
   set_time_limit(120s)
   tab = open_save("oops")
-  tab.store(:unsent, "game", save_of(1, nights(14)), is_heard: false)
+  store_save(tab, saved_text(nights(14)), is_heard: false)
   end_days(tab, 1)
   expect text(tab, "dialog h2") == "The Much Meddling Gazette"
   expect in_folder(tab) == [unreadable, moved_on]
@@ -263,7 +256,7 @@ test "a folder's message is in view when the folder is scrolled to its end" {
   tab = open_tab("/")
   tab.resize(320, 400)
   tab.click("Fittings")
-  tab.store(:unsent, "game", save_of(1, [neds_shed]), is_heard: false)
+  store_save(tab, saved_text([ask_ned]), is_heard: false)
   tab.click("Party line: buy for £3")
   (folder, message) = (tab.bounding_box(css("dialog")), tab.bounding_box(css(".mishaps")))
   expect not tab.bounding_box("Close").overlaps(folder)
@@ -296,7 +289,7 @@ test "on a phone, the notepad and a folder warn of unsaved moves until they're s
 test "in no folder does the warning cover a button that the keyboard has reached" {
   set_time_limit(5m)
   (width, height) = each((320, 568), (740, 360))
-  tab = open_save(saved_text(1, opening()))
+  tab = open_after(opening())
   tab.resize(width, height)
   tab.set_storage_full(true)
   end_days(tab, 1)

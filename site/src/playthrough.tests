@@ -1,10 +1,10 @@
 // Plays whole seasons on the page beside a plain tally, and reads the board back after each move.
 // The tally shares only the deal with the game, and none of the agency's code.
-import test_tabs { BrowserTab, css, open_tab }
+import test_tabs { BrowserTab, css }
 import ./rules/deal { deal }
 import ./rules/facts { Question, all_questions }
 import ./rules/season { Case, Season }
-import ./steps { buy, end_days, text }
+import ./steps { buy, end_days, open_after, text }
 
 with test_tabs
 
@@ -107,8 +107,7 @@ fn read_back(tab: BrowserTab, tally: Tally) {
 test "the board agrees with a plain tally on every day of a season" {
   set_time_limit(120s)
   number = each(1, 2, 9999)
-  tab = open_tab("/")
-  tab.store(:unsent, "game", `{"moves":[],"season":` + "{number}" + `}`)
+  tab = open_after([], season: number)
   var tally = Tally { season: deal(number) }
   for day in 1..=14 {
     tally.day = day

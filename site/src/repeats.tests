@@ -1,19 +1,10 @@
 // A game that's been cleared can't be got back, so pressing something once too often mustn't do it.
 import test_tabs { BoundingBox, BrowserTab, css, open_tab, wait }
-import ./steps { buy, text }
+import ./steps { buy, nights, open_after, stored_save, text }
 
 with test_tabs
 
-fn open_after_odd_jobs(days: Int) -> BrowserTab {
-  tab = open_tab("/")
-  moves = List.filled(days, `"end_day"`).join(",")
-  tab.store(:unsent, "game", `{"season":1,"moves":[` + moves + `]}`)
-  tab
-}
-
-fn saved_game(tab: BrowserTab) -> Text {
-  tab.stored(:unsent, "game") else panic("nothing is saved")
-}
+fn saved_game(tab: BrowserTab) -> Text { stored_save(tab) else panic("nothing is saved") }
 
 test "pressing Enter twice on the season's button keeps the game" {
   tab = open_tab("/")
@@ -26,7 +17,7 @@ test "pressing Enter twice on the season's button keeps the game" {
 test "no key that's pressed again and again on a button loses a saved move" {
   set_time_limit(120s)
   days = each(1, 13, 14)
-  tab = open_after_odd_jobs(days)
+  tab = open_after(nights(days))
   if days == 14 { tab.click("Close") }
   moves_so_far = saved_game(tab).strip_suffix("]}") else panic("a save ends with its moves")
 
@@ -43,7 +34,7 @@ test "no key that's pressed again and again on a button loses a saved move" {
 
 test "one tap too many on a phone doesn't clear a season that has just ended" {
   set_time_limit(120s)
-  tab = open_after_odd_jobs(13)
+  tab = open_after(nights(13))
   tab.resize(360, 620)
   tab.point_at(css("#end-day"), 120.0, 6.0)
   for _ in 0..2 {
@@ -69,7 +60,7 @@ test "a button that clears the game never appears where the player was just pres
   set_time_limit(5m)
   width = each(320, 390, 740)
   opener = each(css("#end-day"), "Season 1")
-  tab = open_after_odd_jobs(13)
+  tab = open_after(nights(13))
 
   // Three facts' notes make the desk as tall as it gets.
   tab.click("Fittings")

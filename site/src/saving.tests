@@ -1,6 +1,9 @@
 import test_tabs { css, open_tab }
-import ./rules/samples { opening }
-import ./steps { buy, end_days, moved_on, nights, open_save, saved_text, start_season, text }
+import ./rules/samples { first_outing }
+import ./steps {
+  buy, end_days, moved_on, nights, open_save, saved_text, start_season, store_save, stored_save,
+  text,
+}
 
 with test_tabs
 
@@ -33,7 +36,7 @@ test "a game is saved as the first release saved it" {
   tab.click("Good teapot: buy for £9")
   tab.click("Close")
   buy(tab, ["major-shopping"])
-  expect tab.stored(:unsent, "game") == first_release_save()
+  expect stored_save(tab) == first_release_save()
 }
 
 test "a save that's been edited can't collect a fee twice, or without its proof" {
@@ -42,19 +45,25 @@ test "a save that's been edited can't collect a fee twice, or without its proof"
   expect text(tab, "#today, #purse, #solved") == "Day 2 of 14 | £26 | 1"
 }
 
+test "a save that's been edited may have its fields in any order" {
+  shed = `{"follow":[{"archive":"shed"},[{"topic":"shed","villager":"ned"}]]}`
+  tab = open_save(`{"moves":[` + shed + `],"season":2}`)
+  expect tab.is_visible("Season 2") and tab.count(css("#place-ned-shed .fact")) == 1
+}
+
 test "a stale tab's move is dropped, and the tab catches up" {
   (latest, figures) = each(
-    (`{"season":1,"moves":["end_day","end_day"]}`, "Day 3 of 14 | £46"),
-    (`{"season":1,"moves":[{"install":"bicycle"}]}`, "Day 1 of 14 | £35"),
-    (`{"season":1,"moves":[]}`, "Day 1 of 14 | £40"),
-    (`{"season":2,"moves":["end_day"]}`, "Day 2 of 14 | £43"),
+    (saved_text(nights(2)), "Day 3 of 14 | £46"),
+    (saved_text([:install(:bicycle)]), "Day 1 of 14 | £35"),
+    (saved_text([]), "Day 1 of 14 | £40"),
+    (saved_text(nights(1), season: 2), "Day 2 of 14 | £43"),
   )
   tab = open_tab("/")
   end_days(tab, 1)
   tab.click("Old Ned's shed")
-  tab.store(:unsent, "game", latest, is_heard: false)
+  store_save(tab, latest, is_heard: false)
   tab.click(css(each("#pay", "#end-day")))
-  expect tab.stored(:unsent, "game") == latest
+  expect stored_save(tab) == latest
   expect text(tab, "#today, #purse") == figures and tab.count(css("#pay")) == 0
 
   buy(tab, ["ned-shed"])
@@ -89,9 +98,9 @@ test "a stale tab doesn't clear a game that it never warned about" {
   set_time_limit(120s)
   tab = open_tab("/")
   tab.click("Season 1")
-  tab.store(:unsent, "game", first_release_save(), is_heard: false)
+  store_save(tab, first_release_save(), is_heard: false)
   tab.click("Start the season")
-  expect tab.stored(:unsent, "game") == first_release_save() and text(tab, "#purse") == "£26"
+  expect stored_save(tab) == first_release_save() and text(tab, "#purse") == "£26"
 
   tab.click("Season 1")
   expect tab.is_visible("Starting a season clears your board.")
@@ -128,12 +137,12 @@ test "after a failed save, a tab that never heard of another's move drops its fi
   tab.set_storage_full(true)
   end_days(tab, 1)
   tab.set_storage_full(false)
-  latest = saved_text(1, nights(1) + opening()[..1] + nights(4))
-  tab.store(:unsent, "game", latest, is_heard: false)
+  latest = saved_text(nights(1) + first_outing() + nights(4))
+  store_save(tab, latest, is_heard: false)
   expect text(tab, "#today") == "Day 3 of 14"
 
   if each(false, true) { start_season(tab, 2) } else { end_days(tab, 1) }
-  expect tab.stored(:unsent, "game") == latest
+  expect stored_save(tab) == latest
   expect text(tab, "#today, #purse, .mishap") == "Day 6 of 14 | £57 | {moved_on}"
 
   end_days(tab, 1)

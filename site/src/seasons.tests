@@ -1,5 +1,5 @@
 import test_tabs { css, open_tab }
-import ./steps { buy, buy_fitting, end_days, open_save, saved_text, text }
+import ./steps { buy, buy_fitting, end_days, open_after, text }
 
 with test_tabs
 
@@ -69,7 +69,7 @@ test "choosing a season warns first, and changes nothing until it's confirmed" {
 
 test "the Gazette goes on from season 9999 to season 1" {
   set_time_limit(120s)
-  tab = open_save(saved_text(9999, []))
+  tab = open_after([], season: 9999)
   end_days(tab, 14)
   expect tab.texts(css("dialog button")).last() == "On to season 1"
   tab.click("On to season 1")
@@ -134,7 +134,7 @@ test "a fact or a fitting on the first day is enough for the warning" {
 test "a season of odd jobs isn't praised for a rival's bad luck" {
   set_time_limit(120s)
   (number, rival) = each((3802, "£124"), (220, "£138"))
-  tab = open_save(`{"moves":[],"season":` + "{number}" + `}`)
+  tab = open_after([], season: number)
   end_days(tab, 14)
   expect text(tab, ".figures dd") == "£82 | {rival} | 0 of 20 | 0"
   expect text(tab, "dialog h3").lower_ascii() == "detective means well"
@@ -142,7 +142,7 @@ test "a season of odd jobs isn't praised for a rival's bad luck" {
 
 test "a purse that nearly matches the rival's isn't praised with four cases solved" {
   set_time_limit(120s)
-  tab = open_save(`{"season":3802,"moves":[]}`)
+  tab = open_after([], season: 3802)
   for (days, tags) in [
     (1, ["major-alibi"][..]),
     (1, ["vicar-past", "ned-past"][..]),
@@ -183,7 +183,7 @@ test "five cases earn a purse its headline, against the rival's purse with the l
       "sleuth pipped at the post",
     ),
   )
-  tab = open_save(saved_text(number, []))
+  tab = open_after([], season: number)
   for tag in tags.words() {
     buy(tab, [tag])
     end_days(tab, 1)

@@ -5,7 +5,7 @@ import ./rules/deal { SeasonNumber, deal }
 import ./rules/facts { Fact, Question, Topic, Villager, all_questions }
 import ./rules/moves { Move, replay }
 import ./rules/rival
-import ./steps { open_save, saved_text, text }
+import ./steps { open_after, text }
 import ./views/findings { finding }
 
 with test_tabs
@@ -45,7 +45,7 @@ test "whoever the mole is, the folder has just what was earned and bought, and m
   set_time_limit(120s)
   number = season_with(each(Villager.all))
   agency = replay(deal(number), like_the_rival(number))
-  tab = open_save(saved_text(number, like_the_rival(number)))
+  tab = open_after(like_the_rival(number), season: number)
   tab.click("The mole")
   var expected = Villager.all.map(villager => "{villager.title} Accuse")
   expected.push(
@@ -73,7 +73,7 @@ test "outside its tip-off, the words of a card that's still for sale are nowhere
   set_time_limit(120s)
   number = season_with(each(Villager.all))
   agency = replay(deal(number), like_the_rival(number))
-  tab = open_save(saved_text(number, like_the_rival(number)))
+  tab = open_after(like_the_rival(number), season: number)
   var seen = tab.screen()
   expect not seen.contains("was the mole")
   tab.click("Records")
@@ -92,7 +92,7 @@ test "outside its tip-off, the words of a card that's still for sale are nowhere
 
 test "a topic's tip-offs and facts fit in the folder together on a small phone" {
   set_time_limit(120s)
-  tab = open_save(saved_text(1, like_the_rival(1)))
+  tab = open_after(like_the_rival(1))
   tab.resize(320, 568)
   expect not tab.overflows_horizontally(css("html"))
   tab.click("The mole")

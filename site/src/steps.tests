@@ -14,21 +14,33 @@ pub const unreadable = "Your saved game couldn't be read, so this is a new one."
 pub const moved_on = "This game has moved on in another tab, so that click was ignored."
 pub const unsaved = "Your changes couldn't be saved on this device."
 
-// A test can only reach `:unsent` through a page that's open.
+// To begin in the middle of a game, use this. rules/samples.tests has the opening's moves.
+pub fn open_after(moves: List<Move>, season: Int = 1) -> BrowserTab {
+  open_save(saved_text(moves, season: season))
+}
+
+pub fn nights(count: Int) -> List<Move> { List.filled(count, Move.end_day) }
+
+// What the page should store after these moves. It's spelled out here to check the page's own.
+pub fn saved_text(moves: List<Move>, season: Int = 1) -> Text {
+  `{"season":` + "{season}" + `,"moves":` + json.encode(moves) + `}`
+}
+
+// This is for text that's written out, such as a damaged save. A test can only reach `:unsent`
+// through a page that's open.
 pub fn open_save(save: Str) -> BrowserTab {
   tab = open_tab("/")
-  tab.store(:unsent, "game", save, is_heard: false)
+  store_save(tab, save, is_heard: false)
   tab.reload()
   tab
 }
 
-pub fn saved_text(season: Int, moves: List<Move>) -> Text {
-  `{"season":` + "{season}" + `,"moves":` + json.encode(moves) + `}`
+// Changes the save as another tab would, or clears it. A tab that doesn't hear of that is stale.
+pub fn store_save(tab: BrowserTab, save: Str?, is_heard: Bool = true) {
+  tab.store(:unsent, "game", save, is_heard: is_heard)
 }
 
-pub fn open_after(moves: List<Move>) -> BrowserTab { open_save(saved_text(1, moves)) }
-
-pub fn nights(count: Int) -> List<Move> { List.filled(count, Move.end_day) }
+pub fn stored_save(tab: BrowserTab) -> Text? { tab.stored(:unsent, "game") }
 
 pub fn text(tab: BrowserTab, selector: Str) -> Text { tab.texts(css(selector)).join(" | ") }
 
@@ -51,7 +63,7 @@ pub fn start_season(tab: BrowserTab, number: Int) {
   tab.click("Start the season")
 }
 
-// Plays season 1 to the morning of day 4.
+// Plays the same moves as `three_days` in rules/samples.tests.
 pub fn play_three_days(tab: BrowserTab) {
   for tags in [
     ["vicar-past", "baker-past"],

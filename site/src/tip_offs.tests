@@ -2,9 +2,7 @@ import test_tabs { BrowserTab, css, open_tab }
 import ./rules/facts { Topic }
 import ./rules/moves { Move }
 import ./rules/samples { opening }
-import ./steps {
-  buy, end_days, nights, open_after, open_save, play_opening, play_three_days, text, tip_offs,
-}
+import ./steps { buy, end_days, nights, open_after, open_save, play_three_days, text, tip_offs }
 
 with test_tabs
 

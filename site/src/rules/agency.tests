@@ -1,7 +1,7 @@
 import ./moves { replay }
 import ./samples {
-  after_opening, opening, bakers_past, majors_past, marrows, trophies, tuba, neds_alibi, neds_past,
-  neds_shed, sample_agency, vicars_past, vicars_shed,
+  after_opening, bakers_past, majors_past, marrows, neds_alibi, neds_past, neds_shed, sample_agency,
+  trophies, tuba, up_to_fourth_outing, vicars_past, vicars_shed,
 }
 
 test "an interview charges for each answer, and the answers stay up" {
@@ -131,7 +131,7 @@ test "the last pound can go on a fitting or on a fact" {
 // Season 1's mole is Lady Fitch.
 
 test "an accusation needs five cases, and not an outing" {
-  var agency = replay(after_opening().season, opening()[..7])
+  var agency = replay(after_opening().season, up_to_fourth_outing())
   expect agency.closures.size == 4 and agency.purse == 39 and agency.has_been_out
   expect agency.accuse(each(Villager.all)) fails Refusal.too_few_cases
 }

@@ -50,22 +50,32 @@ pub fn sample_agency() -> Agency {
   Agency(Season { truth, prices, cases: [marrows, trophies, tuba], plot: Plot(edit rng) })
 }
 
-fn visit(topic: Topic, villagers: [Villager]) -> Move {
+pub fn visit(topic: Topic, villagers: [Villager]) -> Move {
   :follow(:archive(topic), villagers.map(villager => Question { villager, topic }))
 }
 
-// This opening to season 1 ends on day 4, with five cases solved and £60.
-pub fn opening() -> List<Move> {
-  [
-    visit(:past, [:vicar, :baker]),
-    :end_day,
+// The opening to season 1, in stages. Each has all the moves of the one above.
+
+// Day 1, with the trophies ready to close.
+pub fn first_outing() -> List<Move> { [visit(:past, [:vicar, :baker])] }
+
+// Day 3, with two cases solved and the marrows due tonight.
+pub fn up_to_third_outing() -> List<Move> {
+  first_outing() + [
+    Move.end_day,
     visit(:shopping, [:major, :lady]),
-    :end_day,
+    Move.end_day,
     visit(:alibi, [:ned, :postmistress]),
-    :end_day,
-    visit(:grudge, [:vicar, :baker]),
-    :close(:maypole),
   ]
 }
+
+// The morning of day 4, with four cases solved, the marrows cold and £57.
+pub fn three_days() -> List<Move> { up_to_third_outing() + [Move.end_day] }
+
+// Day 4, with the maypole ready to close and £39.
+pub fn up_to_fourth_outing() -> List<Move> { three_days() + [visit(:grudge, [:vicar, :baker])] }
+
+// Day 4, with five cases solved and £60, so that the mole can be accused.
+pub fn opening() -> List<Move> { up_to_fourth_outing() + [Move.close(:maypole)] }
 
 pub fn after_opening() -> Agency { replay(deal(1), opening()) }
