@@ -4,8 +4,7 @@ import ./rules/facts { Villager }
 import ./rules/moves { Move }
 import ./rules/samples { opening }
 import ./steps {
-  accuse, buy, end_days, nights, open_after, play_three_days, saved_text, store_save, stored_save,
-  text,
+  accuse, buy, end_days, nights, open_after, play_three_days, saved_text, stored_save, text,
 }
 
 with test_tabs
@@ -159,28 +158,6 @@ test "the reward and the stopped leak both count in the verdict" {
   end_days(tab, 6)
   expect text(tab, ".figures dd").starts_with("£{116 + 6 * 5} | £{82 + 8 * 4} | 5 of 20")
   expect text(tab, "dialog h3").lower_ascii() == "local genius baffles crime"
-}
-
-test "two tabs that are both about to accuse the mole are paid once" {
-  first = open_after(opening())
-  second = open_tab("/")
-  for tab in [first, second] {
-    tab.click("The mole")
-    tab.click("Accuse Lady Fitch")
-  }
-
-  first.click("Yes, accuse Lady Fitch")
-  expect second.count(css(".answers")) == 0 and text(second, "#purse") == "£115"
-}
-
-test "a stale tab's accusation isn't made at stakes that it never showed" {
-  tab = open_after(opening())
-  latest = saved_text(opening() + nights(1))
-  store_save(tab, latest, is_heard: false)
-  accuse(tab, :lady)
-  expect stored_save(tab) == latest and tab.count(css(".notepad .mishap")) == 1
-  accuse(tab, :lady)
-  expect text(tab, "#purse") == "£110" and tab.count(css(".mishap")) == 0
 }
 
 test "a key that's pressed again and again chooses a villager, and doesn't accuse them" {

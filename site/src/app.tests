@@ -1,5 +1,5 @@
 import test_tabs { css, open_tab }
-import ./steps { buy, buy_fitting, end_days, open_save, text }
+import ./steps { buy, buy_fitting, end_days, text }
 
 with test_tabs
 
@@ -74,27 +74,6 @@ test "a double click ends only one day" {
   expect text(tab, "#today") == "Day 2 of 14"
 }
 
-test "a reload carries on from the middle of a day" {
-  tab = open_tab("/")
-  buy(tab, ["ned-shed"])
-  before = tab.screen()
-  tab.reload()
-  expect tab.screen() == before and text(tab, "#purse") == "£35"
-}
-
-test "two tabs that pick the same fact pay for it once" {
-  (first, second) = (open_tab("/"), open_tab("/"))
-  second.click("Old Ned's shed")
-  buy(first, ["ned-shed"])
-  expect not second.is_visible("Pay £5") and text(second, "#purse") == "£35"
-}
-
-test "a damaged save starts a fresh game" {
-  tab = open_save(`{"season": -4, "moves": []}`)
-  buy(tab, ["ned-shed"])
-  expect text(tab, "#purse") == "£35"
-}
-
 test "a teapot cuts the price of an interview that's already planned, but not of an archive" {
   tab = open_tab("/")
   tab.click("Old Ned's alibi")
@@ -166,14 +145,6 @@ test "the page fits a phone, a tablet and a small laptop" {
     tab.resize(width, 740)
     expect not tab.overflows_horizontally(css("html"))
   }
-}
-
-test "the game goes on when the browser can't save it" {
-  tab = open_tab("/")
-  tab.set_storage_full(true)
-  buy(tab, ["ned-shed"])
-  end_days(tab, 1)
-  expect text(tab, "#purse") == "£35" and text(tab, "#today") == "Day 2 of 14"
 }
 
 test "a day can be played from the keyboard" {

@@ -2,7 +2,7 @@ import test_tabs { BrowserTab, css, open_tab }
 import ./rules/facts { Topic }
 import ./rules/moves { Move }
 import ./rules/samples { opening }
-import ./steps { buy, end_days, nights, open_after, open_save, play_three_days, text, tip_offs }
+import ./steps { buy, end_days, nights, open_after, play_three_days, text, tip_offs }
 
 with test_tabs
 
@@ -90,30 +90,4 @@ test "each topic has its tip-offs and its pinned facts, and nothing that's still
   expect tab.texts(css(".evidence.topic-shopping li"))
     == ["No tip-offs.", "Major Bunting Nine gallons of treacle", "Lady Fitch Backward boots"]
   expect tab.count(css(".evidence .known")) == 8
-}
-
-test "a game that was saved before there was a mole has its tip-offs and the leak" {
-  moves = [
-    `{"follow":[{"archive":"past"},[{"villager":"vicar","topic":"past"},{"villager":"baker","topic":"past"}]]}`,
-    `"end_day"`,
-    `{"follow":[{"archive":"shopping"},[{"villager":"major","topic":"shopping"},{"villager":"lady","topic":"shopping"}]]}`,
-    `"end_day"`,
-    `{"follow":[{"archive":"alibi"},[{"villager":"ned","topic":"alibi"},{"villager":"postmistress","topic":"alibi"}]]}`,
-    `"end_day"`,
-    `{"follow":[{"archive":"grudge"},[{"villager":"vicar","topic":"grudge"},{"villager":"baker","topic":"grudge"}]]}`,
-    `{"close":"maypole"}`,
-  ]
-  tab = open_save(`{"season":1,"moves":[` + moves.join(",") + `]}`)
-  expect text(tab, "#today, #purse, #solved, #rival") == "Day 4 of 14 | £60 | 5 | £69"
-  expect tab.texts(css(".fact")) == [
-    "Stuck in the belfry",
-    "Asleep on the bus",
-    "Unreturned casserole",
-    "No card at Christmas",
-    "Nine gallons of treacle",
-    "Backward boots",
-    "Banned yodeller",
-    "Canal pirate",
-  ]
-  expect tip_offs(tab) == from_opening
 }

@@ -1,13 +1,45 @@
-// Earlier pages kept the game in `:local`, where people's browsers still have it.
+// A game that an earlier page saved carries on.
 import test_tabs { BrowserTab, css, open_blank_tab }
-import ./rules/samples { three_days }
-import ./steps {
-  end_days, moved_on, nights, saved_text, start_season, store_save, stored_save, text, unreadable,
-  unsaved,
+import ../rules/samples { three_days }
+import ../steps {
+  end_days, moved_on, nights, open_save, saved_text, start_season, store_save, stored_save, text,
+  tip_offs, unreadable, unsaved,
 }
+import ./earlier_texts { first_release_save, save_from_before_the_mole }
 
 with test_tabs
 
+test "a game from the first release carries on where it was left" {
+  tab = open_save(first_release_save())
+  expect text(tab, "#today, #purse, #solved") == "Day 2 of 14 | £{40 - 12 + 17 - 9 - 10} | 1"
+  expect tab.count(css(".fact")) == 3 and tab.is_disabled("Old Ned's shed")
+  tab.click("Name the culprit, collect £16")
+  expect text(tab, "#purse") == "£42"
+}
+
+test "a game that was saved before there was a mole has its tip-offs and the leak" {
+  tab = open_save(save_from_before_the_mole())
+  expect text(tab, "#today, #purse, #solved, #rival") == "Day 4 of 14 | £60 | 5 | £69"
+  expect tab.texts(css(".fact")) == [
+    "Stuck in the belfry",
+    "Asleep on the bus",
+    "Unreturned casserole",
+    "No card at Christmas",
+    "Nine gallons of treacle",
+    "Backward boots",
+    "Banned yodeller",
+    "Canal pirate",
+  ]
+  expect tip_offs(tab) == [
+    "Alibi: it isn't the one with “Asleep on the bus”.",
+    "Alibi: it isn't the one with “Reading to a pig”.",
+    "Alibi: it isn't the one with “Standing in the pond”.",
+    "Past: it isn't the one with “Canal pirate”.",
+    "Past: it isn't the one with “Banned yodeller”.",
+  ]
+}
+
+// Earlier pages kept the game in `:local`, where people's browsers still have it.
 fn open_earlier_save(save: Str) -> BrowserTab {
   tab = open_blank_tab()
   tab.store(:local, "game", save)

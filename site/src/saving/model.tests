@@ -1,7 +1,7 @@
 // Whatever befalls the browser's storage, and in any order, a tab keeps the right game, and says so
 // just when that game isn't saved.
 import test_tabs { BrowserTab, css, open_tab }
-import ./steps {
+import ../steps {
   end_days, moved_on, nights, saved_text, start_season, store_save, stored_save, text, unsaved,
 }
 
