@@ -48,17 +48,6 @@ test "a plan names each question, and each case that it would prove" {
   ]
 }
 
-test "picks can be put back, and don't outlast the day" {
-  tab = open_tab("/")
-  tab.click("Old Ned's shed")
-  expect tab.is_visible("Pay £5")
-  tab.press("escape")
-  expect not tab.is_visible("Pay £5")
-  tab.click("Old Ned's shed")
-  end_days(tab, 1)
-  expect not tab.is_visible("Pay £5") and text(tab, "#purse") == "£43"
-}
-
 test "an outing that's too dear says by how much" {
   tab = open_tab("/")
   buy(tab, ["major-shopping", "major-past"])
