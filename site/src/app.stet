@@ -1,5 +1,6 @@
 import widgets/tooltips
 import ./game
+import ./saving
 import ./views/board { Board }
 import ./views/desk { Desk }
 import ./views/masthead { Masthead }
@@ -7,7 +8,7 @@ import ./views/masthead { Masthead }
 view Page() {
   <main
     class="light"
-    class.has-mishap={not game.mishaps.is_empty()}
+    class.has-mishap={not saving.mishaps.is_empty()}
     on.keydown.escape={game.clear_picks()}
   >
     <Masthead/>

@@ -4,6 +4,7 @@ import ../game
 import ../rules/agency { odd_job_pay }
 import ../rules/outing { Outing }
 import ../rules/season { last_day }
+import ../saving
 import ./findings { sentence }
 import ./gazette { Gazette }
 import ./news { morning_news, tip_off_news }
@@ -11,7 +12,7 @@ import ./news { morning_news, tip_off_news }
 pub view Desk() {
   <footer class="desk">
     <div class="notepad" role="status" tabindex="-1">
-      for mishap in game.mishaps { <p class="mishap">{mishap.words}</p> }
+      for mishap in saving.mishaps { <p class="mishap">{mishap.words}</p> }
       if game.agency.is_over() {
         <div>
           <h2>"The season is over"</h2><p>"Everyone has gone to the fête, including the guilty."</p>

@@ -1,7 +1,7 @@
 // A dialog with a title and a way out.
 import icons { Icon }
 import widgets/dialog
-import ../game
+import ../saving
 
 pub view Folder(title: Str, on.close, children: view()) {
   <dialog.Dialog class="folder" aria-label={title} on.close={on.close()}>
@@ -12,9 +12,9 @@ pub view Folder(title: Str, on.close, children: view()) {
       </button>
     </header>
     // A folder may be covering the notepad, so it repeats the notepad's messages.
-    if not game.mishaps.is_empty() {
+    if not saving.mishaps.is_empty() {
       <div class="mishaps" role="alert">
-        for mishap in game.mishaps { <p>{mishap.words}</p> }
+        for mishap in saving.mishaps { <p>{mishap.words}</p> }
       </div>
     }
     children()
