@@ -323,6 +323,15 @@ pub fn Agency.is_open(self, case: Case) -> Bool {
 
 pub fn Agency.open_cases(self) -> List<Case> { @season.cases.filter(case => @is_open(case)) }
 
+// The open cases that still need facts.
+pub fn Agency.unproved_cases(self) -> List<Case> {
+  @open_cases().filter(case => not @can_close(case))
+}
+
+pub fn Agency.is_cold(self, case: Case) -> Bool {
+  case.deadline < @day and not @closures.has(case.story)
+}
+
 // The facts of a proof that aren't on the board yet.
 pub fn Agency.missing(self, proof: Proof) -> List<Question> {
   proof.filter(question => not @pins.has(question))

@@ -16,7 +16,7 @@ pub fn cold_cases(agency: Agency) -> List<Case> {
   claim every index in 1..result.size { may_precede(result[index - 1], result[index]) }
 
   agency.season.cases
-    .filter(case => case.deadline < agency.day and not agency.closures.has(case.story))
+    .filter(case => agency.is_cold(case))
     .sorted_by(case => (-case.deadline, case.story.title))
 }
 

@@ -2,7 +2,6 @@
 import ./agency { Agency }
 import ./facts { Question }
 import ./finishing { cost_to_finish }
-import ./season { Case }
 
 // Gossip is a rough but honest guide to how many future cases could use a fact.
 pub table Gossip | flames: Int | words: Str {
@@ -28,14 +27,9 @@ pub fn overheard(agency: Agency, question: Question) -> Int? {
   if agency.owns(:telephone) { agency.season.demand_after(agency.day, question) } else { none }
 }
 
-// The open cases that still need facts.
-pub fn unsolved_cases(agency: Agency) -> List<Case> {
-  agency.open_cases().filter(case => not agency.can_close(case))
-}
-
 // A client only counts if the fact is in a proof that can still be finished in time.
 pub fn clients_wanting(agency: Agency, question: Question) -> Int {
-  unsolved_cases(agency).count(
+  agency.unproved_cases().count(
     case => case.proofs.any(
       proof => proof.has(question) and cost_to_finish(agency, case, proof) is not none
     )

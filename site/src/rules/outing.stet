@@ -1,11 +1,10 @@
 // Planning an outing, before any money is spent.
 import ./agency { Agency }
 import ./facts { Question }
-import ./gossip { unsolved_cases }
 import ./leads { Lead, leads_to }
 import ./season { Case }
 
-pub data Outing { lead: Lead, questions: List<Question>, cost: Int, solves: List<Case> }
+pub data Outing { lead: Lead, questions: List<Question>, cost: Int, proves: List<Case> }
 
 // The cheapest way to ask these questions, or none if no single lead covers them.
 pub fn plan_outing(agency: Agency, questions: [Question]) -> Outing? {
@@ -29,7 +28,7 @@ pub fn plan_outing(agency: Agency, questions: [Question]) -> Outing? {
 
   // Nobody is promised a case that the outing wouldn't prove.
   claim if result is some(outing) {
-    every case in outing.solves {
+    every case in outing.proves {
       agency.is_open(case) and any proof in case.proofs {
         every needed in proof { agency.pins.has(needed) or questions.has(needed) }
       }
@@ -37,10 +36,10 @@ pub fn plan_outing(agency: Agency, questions: [Question]) -> Outing? {
   }
 
   lead = try cheapest_lead(agency, questions)
-  solves = unsolved_cases(agency).filter(
+  proves = agency.unproved_cases().filter(
     case => case.proofs.any(proof => agency.missing(proof).all(question => questions.has(question)))
   )
-  Outing { lead, questions, cost: agency.quote(lead, questions), solves }
+  Outing { lead, questions, cost: agency.quote(lead, questions), proves }
 }
 
 spec fn covers_all(lead: Lead, questions: [Question]) -> Bool {

@@ -19,8 +19,8 @@ test "one fact can finish two cases" {
   var agency = sample_agency()
   agency.follow(:interview(:ned), [neds_alibi])
   agency.end_day()
-  expect plan_outing(agency, [neds_shed])?.solves == [marrows]
-  expect plan_outing(agency, [neds_shed, vicars_shed])?.solves == [marrows, trophies]
+  expect plan_outing(agency, [neds_shed])?.proves == [marrows]
+  expect plan_outing(agency, [neds_shed, vicars_shed])?.proves == [marrows, trophies]
 }
 
 test "a new pick keeps the latest picks that can share its outing" {

@@ -2,7 +2,7 @@
 // It never buys a fitting or plans beyond today's outing, so it can be beaten.
 import ./agency { Agency, odd_job_pay }
 import ./facts { all_questions }
-import ./gossip { gossip_about, unsolved_cases }
+import ./gossip { gossip_about }
 import ./outing { Outing, plan_outing }
 import ./season { Season }
 
@@ -44,7 +44,7 @@ fn possible_outings(agency: Agency) -> List<Outing> {
 fn worth(agency: Agency, outing: Outing) -> Int {
   promise = outing.questions.sum(
     question => pounds_per_flame * gossip_about(agency, question).flames
-      + unsolved_cases(agency).count(case => case.wants(question))
+      + agency.unproved_cases().count(case => case.wants(question))
   )
-  outing.solves.sum(case => case.fee) + promise - outing.cost
+  outing.proves.sum(case => case.fee) + promise - outing.cost
 }

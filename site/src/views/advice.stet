@@ -5,11 +5,11 @@ import ../rules/leak { leak_per_night }
 import ../rules/rival
 import ../rules/season { last_day }
 
-pub type Tip = goal | proofs | overlap
+pub type Lesson = goal | proofs | overlap
 
-pub view Note(tip: Tip) {
+pub view Note(lesson: Lesson) {
   <aside class="note">
-    match tip {
+    match lesson {
       :goal => {
         <h3>"Welcome, detective"</h3>
         <p>"Out-earn {rival.name} in the {last_day} days before the fête."</p>
@@ -41,7 +41,7 @@ pub view Note(tip: Tip) {
 
 pub view Advice() {
   <div class="advice">
-    for tip in Tip.all { <Note tip={tip}/> }
+    for lesson in Lesson.all { <Note lesson={lesson}/> }
   </div>
   <p>
     "A day with no outing earns £{odd_job_pay} from an odd job. If you forget to name a culprit, "

@@ -4,7 +4,7 @@ import ../game
 import ../rules/deal { places }
 import ../rules/facts { Question, Topic, Villager }
 import ../rules/season { Case }
-import ./advice { Note, Tip }
+import ./advice { Lesson, Note }
 import ./case_file { CaseFile }
 import ./fact_card { FactPlace }
 import ./findings { topic_icon }
@@ -58,7 +58,7 @@ view CasePlace(place: Int) {
     if @case is some(case) {
       <CaseFile key={case.story} case={case}/>
     } else {
-      <Note tip={Tip.all[place % Tip.all.size]}/>
+      <Note lesson={Lesson.all[place % Lesson.all.size]}/>
     }
     <span class="pin"></span>
   </div>

@@ -9,14 +9,14 @@ import ./portrait { Portrait }
 import ./spotlight
 
 pub view CaseFile(case: Case) {
-  live is_open = game.agency.is_open(case)
   live is_solved = game.agency.closures.has(case.story)
+  live is_cold = game.agency.is_cold(case)
 
   <article
     id="case-{case.story.name}"
     tabindex="-1"
     class.solved={@is_solved}
-    class.cold={not @is_open and not @is_solved}
+    class.cold={@is_cold}
   >
     <h2>{case.story.title}</h2>
     if @is_solved {
@@ -24,13 +24,13 @@ pub view CaseFile(case: Case) {
       <p class="stamp">"Solved · £{case.fee} paid"</p>
     } else {
       <p class="plea">"“{case.story.plea}” " <cite>{case.story.client}</cite></p>
-      if @is_open {
+      if @is_cold {
+        <p class="stamp">"Gone cold · £{case.fee} lost"</p>
+      } else {
         <ul aria-label="Any one of these proofs closes the case">
           for index, proof in case.proofs key index { <ProofRow case={case} proof={proof}/> }
         </ul>
         <Terms case={case}/>
-      } else {
-        <p class="stamp">"Gone cold · £{case.fee} lost"</p>
       }
     }
   </article>

@@ -45,13 +45,13 @@ view Prompt() {
 
 view Plan(outing: Outing) {
   live shortfall = outing.cost - game.agency.purse
-  live solved = outing.solves.map(case => "{case.story.title} (£{case.fee})").join(" and ")
+  live proved = outing.proves.map(case => "{case.story.title} (£{case.fee})").join(" and ")
 
   <div>
     <h2>{outing.lead.title()}</h2>
     <p>
       "Ask about {outing.questions.map(question => question.title()).join(" and ")}. "
-      if not outing.solves.is_empty() { <strong class="solves">"That proves {@solved}. "</strong> }
+      if not outing.proves.is_empty() { <strong class="solves">"That proves {@proved}. "</strong> }
       if @shortfall > 0 { <strong class="short">"You're £{@shortfall} short."</strong> }
     </p>
     <TipOffNews/>

@@ -2,36 +2,36 @@
 import icons { Drawing, Icon }
 import ../game
 import ./advice { Advice }
+import ./fittings { Fittings }
 import ./folder { Folder }
 import ./mole_file { MoleFile }
-import ./office { Office }
 import ./records { Records }
 import ./season_picker { SeasonPicker }
 
-table Drawer | title: Str    | icon: Drawing {
-  mole       | "The mole"    | icons.user_search
-  office     | "Fittings"    | icons.bike
-  records    | "Records"     | icons.book_open
-  advice     | "How to play" | icons.lightbulb
-  seasons    | "Seasons"     | icons.calendar
+table MenuItem | title: Str    | icon: Drawing {
+  mole         | "The mole"    | icons.user_search
+  fittings     | "Fittings"    | icons.bike
+  records      | "Records"     | icons.book_open
+  advice       | "How to play" | icons.lightbulb
+  seasons      | "Seasons"     | icons.calendar
 }
 
 pub view Menu() {
-  var opened: Drawer? = none
+  var opened: MenuItem? = none
 
   <nav aria-label="The agency">
-    for drawer in Drawer.all {
-      <button on.click={@opened = drawer}>
-        <Icon name={drawer.icon}/>
-        if drawer == :seasons { "Season {game.season_number}" } else { {drawer.title} }
+    for item in MenuItem.all {
+      <button on.click={@opened = item}>
+        <Icon name={item.icon}/>
+        if item == :seasons { "Season {game.season_number}" } else { {item.title} }
       </button>
     }
   </nav>
-  if @opened is some(drawer) {
-    <Folder title={drawer.title} on.close={@opened = none}>
-      match drawer {
+  if @opened is some(item) {
+    <Folder title={item.title} on.close={@opened = none}>
+      match item {
         :mole => <MoleFile/>
-        :office => <Office/>
+        :fittings => <Fittings/>
         :records => <Records/>
         :advice => <Advice/>
         :seasons => <SeasonPicker on.start={@opened = none}/>

@@ -7,8 +7,7 @@ import ./findings { tip_off_words }
 pub fn morning_news(agency: Agency) -> Text {
   cases = agency.season.cases
   solved = cases.filter(case => agency.closures.get(case.story)?.day == agency.day - 1)
-  cold =
-    cases.filter(case => case.deadline == agency.day - 1 and not agency.closures.has(case.story))
+  cold = cases.filter(case => agency.is_cold(case) and case.deadline == agency.day - 1)
   new = cases.filter(case => case.arrives == agency.day)
   proved = new.filter(case => agency.can_close(case))
 

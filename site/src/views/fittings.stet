@@ -10,7 +10,7 @@ table fitting_icon(fitting: Fitting) -> Drawing {
   :telephone => icons.phone
 }
 
-pub view Office() {
+pub view Fittings() {
   <p>"A fitting lasts all season, and buying one takes no time. You have £{game.agency.purse}."</p>
   <ul tabindex="-1">
     for fitting in Fitting.all {
