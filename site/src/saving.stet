@@ -28,7 +28,7 @@ pub var times_replaced = 0
 // hears when a save that a crash took has come back.
 live other_tabs = storage.watch("game", on.outside_change: catch_up())
 
-// What the player is told.
+// --- What the player is told ---
 
 pub table Mishap  | words: Str {
   unreadable_save | "Your saved game couldn't be read, so this is a new one."
@@ -55,7 +55,7 @@ task report_unreadable_save {
   @has_met_unreadable_save = true
 }
 
-// Changing the game.
+// --- Changing the game ---
 
 pub fn add_unless_stale(move: Move) {
   _ = change_unless_stale(SavedGame { ..@current, moves: @current.moves + [move] })
@@ -93,11 +93,12 @@ fn catch_up() {
   }
 }
 
-// Storage itself. A `storage.slot` won't do, since one whose save has failed stops taking in other
-// tabs' games.
+// --- Storage ---
 
 // The game is kept in `:unsent`, which outlasts a crash. Earlier pages kept it in `:local`, and
 // theirs stands in until this page first saves.
+//
+// A `storage.slot` won't do, since one whose save has failed stops taking in other tabs' games.
 fn read_storage() -> Text? {
   Storage.get(:unsent, "game") else Storage.get(:local, "game")
 }

@@ -1,4 +1,6 @@
-// The agency's board and purse. Only this file can change them, so its claims hold for the page.
+// An agency is all that play can change: the board, the cases, the purse, the hunt for the mole and
+// the calendar. Only this file can change one, so its claims hold for the page. What's always true
+// comes first, below the type, and then each kind of move with what it needs.
 import ./facts { Fact, Question, Villager, contradicts }
 import ./fittings { Fitting, discount }
 import ./leads { Lead }
@@ -50,11 +52,19 @@ pub type Agency {
   pub readonly odd_job_days: List<Int> = [],
   pub readonly has_been_out: Bool = false,
 }
+  // --- The board ---
   // Every fact on the board is true, and none contradicts another.
   claim every question, pin in @pins { pin.fact == @season.truth.fact(question) }
   claim every _, a in @pins {
     every _, b in @pins { not contradicts(a.fact, b.fact) }
   }
+  // There's one outing a day, so facts that share a date came from the same lead.
+  claim every _, a in @pins {
+    every _, b in @pins { a.day != b.day or a.lead == b.lead }
+  }
+  claim @has_been_out == went_out_on(@pins, @day)
+
+  // --- The cases ---
   // A closed case has every fact of one of its listed proofs on the board.
   claim every _, closure in @closures {
     closure.case.proofs.has(closure.proof)
@@ -82,6 +92,8 @@ pub type Agency {
       or @closures.has(case.story)
       or every proof in case.proofs { not was_up_before(@pins, proof, case.deadline + 1) }
   }
+
+  // --- The purse ---
   // The purse has had each closed case's fee once, and has paid for each fact once.
   claim @purse
     == starting_purse
@@ -97,16 +109,13 @@ pub type Agency {
   claim every fitting: Fitting {
     @purchases.count(purchase => purchase.fitting == fitting) <= 1
   }
-  // There's one outing a day, so facts that share a date came from the same lead.
-  claim every _, a in @pins {
-    every _, b in @pins { a.day != b.day or a.lead == b.lead }
-  }
-  claim @has_been_out == went_out_on(@pins, @day)
   // An odd job was paid once for each past day that had no outing, and for no other day.
   claim every day: Int {
     @odd_job_days.count(it => it == day)
       == if 1 <= day < @day and not went_out_on(@pins, day) { 1 } else { 0 }
   }
+
+  // --- The mole ---
   // Nobody is accused twice, since it's filed under their name. So the reward is paid at most once,
   // and only for the real mole.
   claim every villager, accusation in @accusations {
@@ -114,6 +123,8 @@ pub type Agency {
       and accusation.is_right == (villager == @season.plot.mole)
       and accusation.gain == if accusation.is_right { 5 * (15 - accusation.day) } else { -30 }
   }
+  // Nobody profits by accusing the innocent. This follows from the claim above, and is a second
+  // check on purpose, in case the same slip is made in that formula and in the code.
   claim every villager, accusation in @accusations {
     accusation.gain < 0 or villager == @season.plot.mole
   }
@@ -123,16 +134,21 @@ pub type Agency {
       first == second or (a.day != b.day and (not a.is_right or b.day < a.day))
     }
   }
+
+  // --- The calendar ---
   // Nothing is dated in the future, or outside the season.
   claim 1 <= @day <= last_day + 1
   claim every _, pin in @pins { 1 <= pin.day <= min(@day, last_day) }
   claim every _, closure in @closures { closure.day <= @day }
   claim every purchase in @purchases { 1 <= purchase.day <= min(@day, last_day) }
   claim every _, accusation in @accusations { 1 <= accusation.day <= min(@day, last_day) }
+
+  // --- Every move ---
   // No move, even one that's added later, takes down a fact, reopens a case, withdraws an
   // accusation or turns back the calendar. That's what stops a second charge, fee or reward. Nor
   // does it backdate a fact or a closure, which would rewrite a cold case.
   claim every method { carries_on(old self, self) }
+  // Nothing changes once the season is over.
   claim every method {
     if old @day > last_day { identical(self, old self) }
   }
@@ -181,6 +197,8 @@ pub fn Agency.is_over(self) -> Bool {
   @day > last_day
 }
 
+// --- Fittings ---
+
 pub fn Agency.owns(self, fitting: Fitting) -> Bool {
   claim result == any purchase in @purchases { purchase.fitting == fitting }
 
@@ -213,6 +231,8 @@ pub fn Agency.install(edit self, fitting: Fitting) {
   @purchases.push(Purchase { fitting, day: @day })
   @purse -= fitting.cost
 }
+
+// --- Outings ---
 
 pub fn Agency.questions_per_outing(self) -> Int {
   if @owns(:bicycle) { 3 } else { 2 }
@@ -317,6 +337,8 @@ pub fn Agency.follow(edit self, lead: Lead, questions: [Question]) {
   }
 }
 
+// --- Cases ---
+
 pub fn Agency.is_open(self, case: Case) -> Bool {
   case.is_current(@day) and not @closures.has(case.story)
 }
@@ -379,6 +401,8 @@ pub fn Agency.close(edit self, case: Case) {
   @closures[case.story] = Closure { case, proof, day: @day }
   @purse += case.fee
 }
+
+// --- The mole ---
 
 // One for each closed case, in the order that they were earned. Sorting them could hint at whose
 // the cards are.
@@ -465,6 +489,8 @@ pub fn Agency.pencil(edit self, villager: Villager) {
     @crossed_off.add(villager)
   }
 }
+
+// --- The night ---
 
 // Collects any fees that are waiting, and goes on to the next day.
 pub fn Agency.end_day(edit self) {
