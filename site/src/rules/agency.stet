@@ -1,6 +1,9 @@
 // An agency is all that play can change: the board, the cases, the purse, the hunt for the mole and
 // the calendar. Only this file can change one, so its claims hold for the page. What's always true
 // comes first, below the type, and then each kind of move with what it needs.
+//
+// The code uses named constants, but the claims and spec functions give bare figures on purpose, so
+// that a slip in a constant fails a proof. Day 14 is the last, and day 15 is the fête.
 import ./facts { Fact, Question, Villager, contradicts }
 import ./fittings { Fitting, discount }
 import ./leads { Lead }
@@ -96,8 +99,8 @@ pub type Agency {
   // --- The purse ---
   // The purse has had each closed case's fee once, and has paid for each fact once.
   claim @purse
-    == starting_purse
-      + @odd_job_days.size * odd_job_pay
+    == 40
+      + @odd_job_days.size * 3
       + total_fees(@closures)
       + total_gains(@accusations)
       - total_paid(@pins)
@@ -137,11 +140,11 @@ pub type Agency {
 
   // --- The calendar ---
   // Nothing is dated in the future, or outside the season.
-  claim 1 <= @day <= last_day + 1
-  claim every _, pin in @pins { 1 <= pin.day <= min(@day, last_day) }
+  claim 1 <= @day <= 15
+  claim every _, pin in @pins { 1 <= pin.day <= min(@day, 14) }
   claim every _, closure in @closures { closure.day <= @day }
-  claim every purchase in @purchases { 1 <= purchase.day <= min(@day, last_day) }
-  claim every _, accusation in @accusations { 1 <= accusation.day <= min(@day, last_day) }
+  claim every purchase in @purchases { 1 <= purchase.day <= min(@day, 14) }
+  claim every _, accusation in @accusations { 1 <= accusation.day <= min(@day, 14) }
 
   // --- Every move ---
   // No move, even one that's added later, takes down a fact, reopens a case, withdraws an
@@ -150,7 +153,7 @@ pub type Agency {
   claim every method { carries_on(old self, self) }
   // Nothing changes once the season is over.
   claim every method {
-    if old @day > last_day { identical(self, old self) }
+    if old @day > 14 { identical(self, old self) }
   }
 
 pub spec fn carries_on(before: Agency, after: Agency) -> Bool {
@@ -206,7 +209,7 @@ pub fn Agency.owns(self, fitting: Fitting) -> Bool {
 }
 
 pub spec fn may_install(agency: Agency, fitting: Fitting) -> Bool {
-  agency.day <= last_day and not agency.owns(fitting) and fitting.cost <= agency.purse
+  agency.day <= 14 and not agency.owns(fitting) and fitting.cost <= agency.purse
 }
 
 pub fn Agency.fitting_refusal(self, fitting: Fitting) -> Refusal? {
@@ -263,7 +266,7 @@ pub spec fn may_follow(agency: Agency, lead: Lead, questions: [Question]) -> Boo
     not agency.pins.has(asked) and not questions[..index].has(asked)
   }
 
-  agency.day <= last_day
+  agency.day <= 14
     and not agency.has_been_out
     and 1 <= questions.size <= (if agency.owns(:bicycle) { 3 } else { 2 })
     and are_in_line
@@ -495,7 +498,7 @@ pub fn Agency.pencil(edit self, villager: Villager) {
 // Collects any fees that are waiting, and goes on to the next day.
 pub fn Agency.end_day(edit self) {
   claim if succeeds { @day == old @day + 1 } else { identical(self, old self) }
-  claim succeeds == (old @day <= last_day)
+  claim succeeds == (old @day <= 14)
   claim identical(@pins, old @pins) and identical(@purchases, old @purchases)
   claim identical(@accusations, old @accusations) and identical(@crossed_off, old @crossed_off)
   claim every story, closure in old @closures { @closures.get(story) == closure }
