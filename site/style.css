@@ -19,6 +19,19 @@
   --string: #b9161c;
   --pencil: #24467a;
   --good: #22633c;
+  --highlighter: #fff27a;
+  --cold: #35546b;
+
+  /* The page's layers, from back to front. Of two at one height, the later in the markup is in front. */
+  --layer-string: 2;
+  --layer-tag: 3;
+  --layer-label: 3; /* The photographs and the rows' names. */
+  --layer-lit-string: 4;
+  --layer-fact: 5; /* In front of all the string, lit or not, so that it can be read. */
+  --layer-pin: 5;
+  --layer-pointed-fact: 6;
+  --layer-fact-pin: 6; /* A tag's pin too. */
+  --layer-desk: 10;
 }
 
 html, body { background: var(--wall); color: var(--ink) }
@@ -44,7 +57,7 @@ html, body { background: var(--wall); color: var(--ink) }
 
 .pin {
   position: absolute;
-  z-index: 5;
+  z-index: var(--layer-pin);
   width: .85em;
   height: .85em;
   translate: -50% -50%;
@@ -52,6 +65,13 @@ html, body { background: var(--wall); color: var(--ink) }
   background: radial-gradient(circle at 35% 30%, #fff9 0 12%, transparent 45%), var(--pin, var(--string));
   box-shadow: inset -1px -1px 2px #0007, 1px 2px 2px #0008;
   pointer-events: none;
+}
+
+/* On a picked tag or a chosen suspect, Stet's look would keep the yellow, and put the system's color
+   for highlighted text on it. So they keep the other buttons' colors, and get a thick border. */
+@media (forced-colors: active) {
+  :is(.tag, .choose)[aria-pressed=true] { forced-color-adjust: auto; border: 4px solid Highlight; color: ButtonText }
+  .tag[aria-pressed=true] { border-width: .4em }
 }
 
 @media (prefers-reduced-motion: reduce) {

@@ -61,11 +61,18 @@ test "string ends on the right pins" {
   expect not are_tied(tab, "#place-baker-past", "#case-marrows +")
 }
 
+const page_styles: [u8] = embed "../style.css"
 const string_styles: [u8] = embed "views/red_string.css"
 const card_styles: [u8] = embed "views/fact_card.css"
 
+// The height that style.css gives to each layer that these styles use.
 fn layers(styles: Str) -> List<Int> {
-  styles.split_text("z-index: ").list()[1..].filter_map(rest => rest[..1].to_int())
+  heights = page_styles.utf8_lossy()
+  styles.split_text("z-index: ").list()[1..].map(rest => {
+    name = rest.cut(')').0.strip_prefix("var(") else panic("a layer has a name")
+    declared = heights.cut_text("{name}: ").1 else panic("style.css has every layer")
+    declared.cut(';').0.to_int() else panic("a layer's height is a number")
+  })
 }
 
 // String takes no pointer events, and a test can't see pixels, so this has to read the style

@@ -5,17 +5,13 @@ li { display: grid; gap: 4px; margin: 0 }
 figure { display: grid; grid-template-rows: 5.2em auto; margin: 0; padding: .3em .3em 0; background: #fff; box-shadow: 0 1px 3px #0006 }
 figcaption { margin: 0; color: var(--ink); font-size: .82em; font-weight: 700; line-height: 1.6; text-align: center }
 .choose { padding: 0; font-size: 1em }
-.choose[aria-pressed=true] { background: #fff27a; box-shadow: 0 0 0 2px var(--ink) }
+.choose[aria-pressed=true] { background: var(--highlighter); box-shadow: 0 0 0 2px var(--ink) }
 
 #accusing { display: grid; gap: 8px; margin-bottom: 10px; padding: 8px 10px; outline: none; background: var(--manila) }
 .answers { display: flex; flex-wrap: wrap; justify-content: end; gap: 8px }
 .outcome { padding-left: 8px; border-left: 3px solid var(--faded-ink) }
 .outcome.caught { border-color: var(--string) }
 .reply { font-style: italic }
-
-@media (forced-colors: active) {
-  .choose[aria-pressed=true] { forced-color-adjust: auto; border: 4px solid Highlight; color: ButtonText }
-}
 
 @media (max-width: 700px) {
   .lineup { gap: 3px; font-size: 12px }

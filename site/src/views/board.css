@@ -19,10 +19,10 @@
 }
 
 .corner, .topic { place-self: center; margin: 0; box-shadow: 1px 2px 4px #3a1d0880; text-align: center; line-height: 1.1 }
-.corner { z-index: 3; width: 86%; padding: .7em .2em; rotate: -6deg; background: #fff27a; font-size: .95em; font-style: italic }
+.corner { z-index: var(--layer-label); width: 86%; padding: .7em .2em; rotate: -6deg; background: var(--highlighter); font-size: .95em; font-style: italic }
 
 .topic {
-  z-index: 3;
+  z-index: var(--layer-label);
   display: grid;
   justify-items: center;
   gap: .2em;
@@ -40,7 +40,7 @@
 .suspect .pin { left: 50%; top: 8% }
 figure {
   position: absolute;
-  z-index: 3;
+  z-index: var(--layer-label);
   inset: 7% 7% 0;
   display: grid;
   grid-template: minmax(0, 1fr) auto / minmax(0, 1fr);

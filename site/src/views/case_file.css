@@ -50,7 +50,7 @@ li.too-late .clue:not([aria-pressed=true], :focus-visible) { opacity: .45 }
 .clue > :global(svg:last-child) { width: 1.05em; height: 1.05em; margin: 0 .15em; stroke-width: 2.4 }
 .clue[aria-disabled=true] { cursor: default }
 .clue.lit { box-shadow: 0 0 0 2px var(--string) }
-.clue[aria-pressed=true] { background: #fff27a; box-shadow: 0 0 0 2px var(--ink) }
+.clue[aria-pressed=true] { background: var(--highlighter); box-shadow: 0 0 0 2px var(--ink) }
 .clue.pinned { background: var(--topic); color: #fff }
 .clue.pinned::after {
   content: "✓";
@@ -67,7 +67,7 @@ li.too-late .clue:not([aria-pressed=true], :focus-visible) { opacity: .45 }
 
 .terms { display: flex; align-items: center; gap: .5em; height: 1.8em; border-top: 1px dashed #0004 }
 .fee { font-size: 1.15em }
-.new { padding: 0 .4em; rotate: -4deg; background: #fff27a; font-size: .85em; font-style: italic }
+.new { padding: 0 .4em; rotate: -4deg; background: var(--highlighter); font-size: .85em; font-style: italic }
 .deadline { margin-left: auto; font-size: .93em }
 .urgent { padding: .1em .45em; border-radius: 2px; background: var(--string); color: #fff; font-weight: 700 }
 .collect { height: 1.8em; min-height: 0; padding: 0; border: 0; background: var(--good); color: #fff; font-size: 1em; font-weight: 700; animation: beckon 1.4s 4 }
@@ -86,7 +86,7 @@ li.too-late .clue:not([aria-pressed=true], :focus-visible) { opacity: .45 }
   text-transform: uppercase;
   animation: stamp .35s ease-in;
 }
-.cold .stamp { color: #35546b }
+.cold .stamp { color: var(--cold) }
 
 @keyframes arrive {
   from { transform: translateY(-1.5em) rotate(5deg); opacity: 0 }

@@ -1,6 +1,6 @@
 .desk {
   position: sticky;
-  z-index: 10;
+  z-index: var(--layer-desk);
   bottom: 0;
   display: flex;
   align-items: center;

@@ -2,7 +2,7 @@
 .place:nth-child(3n) { --tilt: 2deg }
 .place:nth-child(4n) { --tilt: -3deg }
 .place:nth-child(5n) { --tilt: 1deg }
-.pin { z-index: 6; left: 50%; top: 12% }
+.pin { z-index: var(--layer-fact-pin); left: 50%; top: 12% }
 .tag + .pin { --pin: #b98d2c; font-size: .75em }
 
 .fact, .tag {
@@ -23,9 +23,8 @@
   transition: scale .15s, rotate .15s, background-color .15s;
 }
 
-/* A fact is in front of all the string, lit or not, so that it can be read. */
 .fact {
-  z-index: 5;
+  z-index: var(--layer-fact);
   inset: 7% 5% 3%;
   padding: .5em .15em .1em;
   border-radius: 1px;
@@ -36,10 +35,10 @@
 }
 .fact > :global(svg) { width: 1.9em; height: 1.9em; color: var(--topic); stroke-width: 1.7 }
 .fact span { font-size: .88em; font-weight: 700; line-height: 1.05 }
-.fact:hover, .fact:focus { z-index: 6; scale: 1.06 }
+.fact:hover, .fact:focus { z-index: var(--layer-pointed-fact); scale: 1.06 }
 
 .tag {
-  z-index: 3;
+  z-index: var(--layer-tag);
   inset: 11% 19% 22%;
   padding-top: .5em;
   border-bottom: .3em solid var(--topic);
@@ -50,7 +49,7 @@
 .tag[aria-disabled=true] { opacity: 1; background: #e2cc9c; cursor: default }
 .tag[aria-disabled=false]:hover { scale: 1.08; rotate: 0deg }
 .lit > button { box-shadow: 0 0 0 2px #fff, 0 0 1em .2em #fff6c9 }
-.tag[aria-pressed=true] { scale: 1.1; background: #fff27a; box-shadow: 0 0 0 3px var(--ink), 2px 6px 8px #0008 }
+.tag[aria-pressed=true] { scale: 1.1; background: var(--highlighter); box-shadow: 0 0 0 3px var(--ink), 2px 6px 8px #0008 }
 .price { font-size: 1.3em; font-weight: 700; line-height: 1 }
 .gossip { display: flex; align-items: center; height: 1.1em; color: #a83c08; font-size: .9em; font-weight: 700 }
 .gossip :global(svg) { width: 1em; height: 1em; fill: #f7a531 }
@@ -74,11 +73,6 @@
 
 @keyframes pin-up {
   from { transform: rotateY(90deg) scale(1.5); opacity: 0 }
-}
-
-/* Stet's look would keep the yellow, and put the system's color for highlighted text on it. */
-@media (forced-colors: active) {
-  .tag[aria-pressed=true] { forced-color-adjust: auto; border: .4em solid Highlight; color: ButtonText }
 }
 
 @media (max-width: 560px) {

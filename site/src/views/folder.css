@@ -6,7 +6,8 @@
 header { display: flex; flex-wrap: nowrap; align-items: center; justify-content: space-between }
 h2 { margin: 0; font: 700 1.4rem var(--typewriter) }
 
-/* The click that was dropped may have been far down a folder that scrolls. */
+/* The click that was dropped may have been far down a folder that scrolls. A folder is in front of all
+   the page's layers, so this z-index only counts within it. */
 .mishaps { position: sticky; z-index: 1; top: 0; padding: 4px 8px; border: 1px solid var(--string); background: #fffdf6 }
 .mishaps p { margin: 0; color: var(--string); font-weight: 700; line-height: 1.2 }
 

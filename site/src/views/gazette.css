@@ -8,7 +8,7 @@ dd { margin: 0; font-size: 1.7rem; font-weight: 700; line-height: 1.1 }
 .stories p { margin: 0; line-height: 1.2 }
 #mole-story { grid-column: 1 / -1 }
 #cold-warning { display: flex; align-items: center; justify-content: space-between; gap: 8px }
-#cold-warning p { margin: 0; color: #35546b; font-weight: 700; line-height: 1.2 }
+#cold-warning p { margin: 0; color: var(--cold); font-weight: 700; line-height: 1.2 }
 #cold-warning button { flex: none }
 footer { display: flex; flex-wrap: wrap; justify-content: end; gap: 8px }
 #cold-warning + footer { margin-top: 0 }

@@ -1,7 +1,7 @@
 svg { position: absolute; inset: 0; width: 100%; height: 100%; overflow: visible; fill: none; stroke-linecap: round; pointer-events: none }
-.string { z-index: 2; transition: opacity .2s }
+.string { z-index: var(--layer-string); transition: opacity .2s }
 .string.dimmed { opacity: .5 }
-.lit { z-index: 4 }
+.lit { z-index: var(--layer-lit-string) }
 
 .yarn { stroke: var(--string); stroke-width: 2 }
 .shadow { stroke: #2a120440; stroke-width: 2.5; transform: translate(1px, 3px) }
