@@ -333,6 +333,13 @@ pub fn Agency.follow(edit self, lead: Lead, questions: [Question]) {
       @pins.has(asked) == ((old @pins).has(asked) or questions[..index].has(asked))
     }
 
+    // Today's pins don't change what was up on an earlier day.
+    invariant every proof: Proof {
+      every day in 1..=@day {
+        was_up_before(@pins, proof, day) == was_up_before(old @pins, proof, day)
+      }
+    }
+
     paid = @price(lead, question)
     @pins[question] = Pin { fact: @season.truth.fact(question), lead, day: @day, paid }
     @purse -= paid
