@@ -10,6 +10,24 @@ test "the board starts with six suspects, thirty price tags and no facts" {
   expect tab.count(css(".fact")) == 0
 }
 
+test "the first day goes as README.md says" {
+  tab = open_tab("/")
+  expect text(tab, "#today, #purse") == "Day 1 of 14 | £40" and tab.is_visible("Season 1")
+  expect text(tab, "#case-trophies .to-go") == "£12 | £16 | £27"
+  expect text(tab, ":is(#tag-vicar-past, #tag-baker-past) .price") == "£6 | £6"
+  tab.click("Reverend Pew's past")
+  tab.click("Mrs Crumb's past")
+  expect text(tab, ".notepad :is(h2, strong)")
+    == "Visit the Gazette cellar | That proves The Swapped Trophies (£17)."
+  tab.click("Pay £12")
+  expect tab.count(css(".fact")) == 2 and text(tab, "#purse") == "£28"
+  tab.click("Name the culprit, collect £17")
+  expect text(tab, "#purse, #case-trophies strong") == "£45 | Mrs Crumb"
+  end_days(tab, 1)
+  expect text(tab, ".notepad p") == "Yesterday's fees came to £17. 2 new clients have called."
+  expect tab.count(css("#case-tuba li:first-child .clue:not(.pinned)")) == 1
+}
+
 test "a tag shows its price, its clients and its gossip" {
   tab = open_tab("/")
   expect text(tab, "#tag-major-shopping .price") == "£12"
