@@ -151,12 +151,12 @@ move that stops with an internal error.
 - **Facts.** No fact is charged for twice or above its list price, and none is taken down. No question gets two
   answers and no answer goes to two villagers, so no card is up twice (views/findings.stet).
 - **Moves.** A move is made just when the rules allow it, and a refused one changes nothing. None is made after
-  day 14. An outing pins up just what was asked. A pencil note changes nothing else, and an accusation changes no
-  fact, case or outing, and is never withdrawn. A replay makes a save's moves in order, once each, and skips the
-  refused ones.
-- **Money.** The fittings' discounts, the odd job, the reward, the damages and the leak are as the rules say. The
-  reward is paid at most once, and the purse is never below zero. The ledger adds up to the purse, and has one
-  line for each payment, with its day and amount, and no others.
+  day 14. An outing pins up just what was asked. A pencil note changes only one villager's cross. An accusation
+  changes no fact, case or outing, and is never withdrawn. A replay makes a save's moves in order, once each, and
+  skips the refused ones.
+- **Money.** The discounts, odd jobs, reward, damages and leak come to the sums that the rules give. The reward
+  is paid at most once, and the purse is never below zero. The ledger adds up to the purse, and has one line for
+  each payment, with its day and amount, and no others.
 - **The mole.** You hold just the tip-offs of your closed cases. No two are the same, none clears the mole, and
   all twenty with the whole board clear everyone else. Being refused an accusation is no clue to who it is.
 - **Cold cases.** Their list and its order, the nearest proof, the missed facts and which facts are only named
